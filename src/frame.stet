@@ -1,0 +1,58 @@
+// One frame of a headset: its passes, and the image buffers that connect them.
+import graph
+
+pub type Eye = left | right
+
+// `writers` and `readers` are positions in the frame's passes, in rising order.
+pub data Buffer {
+  name: Text,
+  writers: List<Int> = [],
+  readers: List<Int> = [],
+  is_input: Bool = false,   // It's there before the frame starts.
+  is_output: Bool = false,  // It's still needed when the frame ends.
+}
+
+pub data Frame { title: Text? = none, passes: List<Text> = [], buffers: List<Buffer> = [] }
+
+// The eye that a pass or a buffer belongs to, or none if the eyes share it.
+pub fn eye_of(name: Str) -> Eye? {
+  if name.ends_with(".L") { :left } else if name.ends_with(".R") { :right } else { none }
+}
+
+// A name without its eye.
+pub fn stem_of(name: Str) -> Str {
+  name.strip_suffix(".L") else name.strip_suffix(".R") else name
+}
+
+// The same name for the other eye. A shared name is its own twin.
+pub fn twin_of(name: Str) -> Text {
+  match eye_of(name) {
+    some(:left) => "{stem_of(name)}.R"
+    some(:right) => "{stem_of(name)}.L"
+    none => name
+  }
+}
+
+pub fn Buffer.users(self) -> List<Int> { @writers + @readers }
+
+// Pairs of a pass and one that it has to follow. A reader only names a buffer's last writer, since
+// that follows the others.
+pub fn Frame.dependencies(self) -> List<(Int, Int)> {
+  var pairs = List<(Int, Int)>()
+  for buffer in @buffers {
+    for at in 1..buffer.writers.size { pairs.push((buffer.writers[at], buffer.writers[at - 1])) }
+    if buffer.writers.last() is some(writer) {
+      for reader in buffer.readers { pairs.push((reader, writer)) }
+    }
+  }
+
+  pairs
+}
+
+pub fn graph_of(node_count: Size, edges: [(Int, Int)]) -> graph.Graph {
+  graph.Graph.from_edges(node_count, edges) else panic("every edge joins two of the nodes")
+}
+
+expect twin_of("depth.L") == "depth.R" and twin_of("depth.R") == "depth.L"
+expect twin_of("depth") == "depth" and twin_of("depth.l") == "depth.l"
+expect stem_of("a.R.L") == "a.R"

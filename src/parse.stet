@@ -1,0 +1,149 @@
+// Reads a frame's description, and refuses one that can't be drawn. README.md has the format.
+import unicode
+import ./frame { Buffer, Frame, graph_of }
+
+// `line` is none for a mistake in the frame as a whole.
+pub data Mistake { line: Int?, message: Text }
+
+type Access = reads | writes
+
+type Parser {
+  frame: Frame = Frame {},
+  line: Int = 0,
+  pass_lines: Map<Text, Int> = Map(),
+  buffer_ids: Map<Text, Int> = Map(),
+  buffer_lines: List<Int> = [],  // Where each buffer is first named.
+}
+
+pub fn parse(text: Str) -> Frame {
+  var parser = Parser {}
+  for index, line in text.trim_prefix("\u{feff}").lines() {
+    parser.line = index + 1
+    parser.read_line(line.cut('#').0)
+  }
+
+  for id in 0..parser.frame.buffers.size { parser.check_buffer(id) }
+  if not parser.frame.buffers.any(buffer => buffer.is_output) {
+    fail Mistake { line: none, message: "the frame has no output, so add a line `output BUFFER`" }
+  }
+
+  parser.check_for_cycle()
+  parser.frame
+}
+
+fn Parser.mistake(self, message: Str) -> Mistake { Mistake { line: @line, message } }
+
+fn Parser.mistake_in_pass(self, pass: Int, message: Str) -> Mistake {
+  line = @pass_lines.get(@frame.passes[pass]) else panic("every pass has a line")
+  Mistake { line, message }
+}
+
+// A terminal would act on these characters, or XML would refuse them.
+fn is_unprintable(c: Char) -> Bool {
+  c != '\t' and (c.is_unsafe_to_print() or c is '\u{fffe}' | '\u{ffff}')
+}
+
+fn Parser.read_line(edit self, line: Str) {
+  if line.char_list().any(is_unprintable) { fail @mistake("this line has a control character") }
+  words = unicode.split_where(line, c => c == ',' or c.is_space()).filter(word => word != "")
+  keyword = words.first() else return
+  if words.size == 1 and keyword is "frame" | "input" | "output" | "pass" {
+    fail @mistake("`{keyword}` needs a name after it")
+  }
+
+  match keyword {
+    "frame" => {
+      if @frame.title is not none { fail @mistake("the frame already has a title") }
+      @frame.title = unicode.trim(line.replace("\t", " ").cut_text("frame").1 else "")
+    }
+    "input" => for name in words[1..] { @frame.buffers[@buffer_id(name)].is_input = true }
+    "output" => for name in words[1..] { @frame.buffers[@buffer_id(name)].is_output = true }
+    "pass" => @read_pass(words[1], words[2..])
+    else => fail @mistake("expected `frame`, `input`, `output` or `pass`, but found `{keyword}`")
+  }
+}
+
+fn Parser.check_name(self, name: Str) {
+  if Access.from_name(name) is not none or name is ".L" | ".R" {
+    fail @mistake("expected a name, but found `{name}`")
+  }
+}
+
+fn Parser.buffer_id(edit self, name: Str) -> Int {
+  if @buffer_ids.get(name) is some(known) { return known }
+  @check_name(name)
+  id = @frame.buffers.size
+  @buffer_ids[name] = id
+  @buffer_lines.push(@line)
+  @frame.buffers.push(Buffer { name })
+  id
+}
+
+fn Parser.read_pass(edit self, name: Str, words: [Str]) {
+  @check_name(name)
+  if @pass_lines.get(name) is some(line) {
+    fail @mistake("there's already a pass `{name}`, on line {line}")
+  }
+
+  @pass_lines[name] = @line
+  @frame.passes.push(name)
+  var current: Access? = none
+  for at, word in words {
+    if Access.from_name(word) is some(next) {
+      if at + 1 == words.size or Access.from_name(words[at + 1]) is not none {
+        fail @mistake("`{word}` needs a buffer after it")
+      }
+
+      current = next
+    } else {
+      access = current else fail @mistake("expected `reads` or `writes`, but found `{word}`")
+      @connect(@frame.passes.size - 1, access, word)
+    }
+  }
+}
+
+fn Parser.connect(edit self, pass: Int, access: Access, name: Str) {
+  id = @buffer_id(name)
+  is_read = @frame.buffers[id].readers.last() == pass
+  is_written = @frame.buffers[id].writers.last() == pass
+  match access {
+    :reads if not is_read and not is_written => @frame.buffers[id].readers.push(pass)
+    :writes if not is_read and not is_written => @frame.buffers[id].writers.push(pass)
+    :reads if is_read => fail @mistake("this pass reads `{name}` twice")
+    :writes if is_written => fail @mistake("this pass writes `{name}` twice")
+    else => fail @mistake("this pass reads and writes `{name}`; to draw over it, only write it")
+  }
+}
+
+fn Parser.check_buffer(self, id: Int) {
+  buffer = @frame.buffers[id]
+  name = buffer.name
+  (some(first), some(last)) = (buffer.writers.first(), buffer.writers.last()) else {
+    line = @buffer_lines[id]
+    if buffer.is_output {
+      fail Mistake { line, message: "no pass writes the output `{name}`" }
+    }
+
+    if buffer.is_input { return }
+    fail Mistake { line, message: "no pass writes `{name}`, and it isn't an input" }
+  }
+
+  if buffer.is_input {
+    fail @mistake_in_pass(first, "`{name}` is an input, so it can't be written")
+  }
+
+  // Its author probably expects such a reader to see the earlier picture, and it wouldn't.
+  if buffer.readers.first_where(reader => first < reader < last) is some(reader) {
+    fail @mistake_in_pass(
+      reader,
+      "`{name}` is read between two writes; give the later picture a name of its own",
+    )
+  }
+}
+
+fn Parser.check_for_cycle(self) {
+  _ = graph_of(@frame.passes.size, @frame.dependencies()).reverse_toposort() catch cycle {
+    names = (cycle.nodes + [cycle.nodes[0]]).map(pass => "`{@frame.passes[pass]}`")
+    fail @mistake_in_pass(cycle.nodes[0], "passes wait in a circle: {names.join(" needs ")}")
+  }
+}
