@@ -1,3 +1,4 @@
 import ./parse
+import ./prune
 
-fn main() { _ = parse.parse("") }
+fn main() { _ = prune.prune(parse.parse("")) }
