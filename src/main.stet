@@ -1,4 +1,5 @@
+import ./fold
 import ./parse
 import ./prune
 
-fn main() { _ = prune.prune(parse.parse("")) }
+fn main() { _ = fold.fold(prune.prune(parse.parse("")).frame) }

@@ -1,0 +1,133 @@
+import ./helpers { connections, random_frame }
+import ./parse { parse }
+import ./prune { prune }
+
+const stereo = """
+  input lens
+  pass shadows writes shadow
+  pass light.L reads shadow writes hdr.L
+  pass light.R reads shadow writes hdr.R
+  pass tone.L reads hdr.L writes ldr.L
+  pass tone.R reads hdr.R writes ldr.R
+  pass warp reads ldr.L ldr.R lens writes panel
+  output panel
+
+  """
+
+fn folded_names(frame: Frame) -> List<Text> {
+  folding = fold(frame)
+  var names = List<Text>()
+  for id, name in frame.passes {
+    if folding.pass_partners[id] != id { names.push(name) }
+  }
+
+  for id, buffer in frame.buffers {
+    if folding.buffer_partners[id] != id { names.push(buffer.name) }
+  }
+
+  names
+}
+
+// Why nothing in the frame is folded.
+fn reason_for(text: Str) -> Text {
+  frame = parse(text)
+  expect folded_names(frame) == []
+  fold(frame).refusals.map(refusal => refusal.reason).join("; ")
+}
+
+test "matching chains are paired up, and shared work is left alone" {
+  expect fold(parse(stereo))
+    == Folding { pass_partners: [0, 2, 1, 4, 3, 5], buffer_partners: [0, 1, 3, 2, 5, 4, 6] }
+}
+
+test "any difference keeps a chain apart, and is named" {
+  expect reason_for(stereo.replace("tone.L reads", "tone.L reads lens"))
+    == "tone.L reads lens, but tone.R doesn't read lens"
+  expect reason_for(stereo.replace("ldr.R lens", "ldr.R hdr.R"))
+    == "warp reads hdr.R, but warp doesn't read hdr.L"
+  expect reason_for("pass cursor.R writes ldr.R\n" + stereo) == "cursor.R has no matching cursor.L"
+  expect reason_for(stereo + "output hdr.R") == "hdr.R is an output, but hdr.L isn't"
+  expect reason_for("input a.L\npass p writes a.R\npass q reads a.L a.R writes z\noutput z")
+    == "p writes a.R, but p doesn't write a.L"
+}
+
+test "eyes that read each other's buffers aren't two chains, even if they mirror each other" {
+  crossed =
+    stereo.replace("L reads hdr.L", "L reads hdr.R").replace("R reads hdr.R", "R reads hdr.L")
+  expect reason_for(crossed) == "tone.R reads the other eye's hdr.L"
+}
+
+test "a fold never changes which pass draws over which" {
+  expect reason_for("""
+    pass a.L writes x.L
+    pass b.L writes x.L
+    pass b.R writes x.R
+    pass a.R writes x.R
+    output x.L x.R
+    """)
+    == "x.L and x.R are drawn in different orders"
+  expect reason_for("pass a.L writes x\npass b writes x\npass a.R writes x\noutput x")
+    == "another pass writes x between a.L and a.R"
+  expect folded_names(parse("pass a.R writes x\npass a.L writes x\npass b writes x\noutput x"))
+    == ["a.R", "a.L"]
+}
+
+test "a mismatch in one chain doesn't stop another" {
+  frame =
+    parse(stereo + "pass hud.L reads lens writes ui.L\npass hud.R writes ui.R\noutput ui.L ui.R")
+  expect folded_names(frame) == folded_names(parse(stereo))
+  expect fold(frame).refusals.map(refusal => refusal.passes) == [["hud"]]
+}
+
+test "the run-time check rejects a fold of chains that differ" {
+  folding = fold(parse(stereo))
+  expect not is_symmetric(parse(stereo.replace("tone.L reads", "tone.L reads lens")), folding)
+  expect not is_symmetric(parse(stereo.replace("writes hdr.L", "writes hdr.L panel")), folding)
+  expect not is_symmetric(parse(stereo + "output hdr.L"), folding)
+}
+
+fn other_eye(name: Str) -> Text {
+  if name.ends_with(".L") { name.replace(".L", ".R") } else { name.replace(".R", ".L") }
+}
+
+fn is_eye(name: Str) -> Bool { other_eye(name) != name }
+
+// Works on names alone, and relies on the random frames' passes and buffers having different ones.
+fn should_fold(frame: Frame, name: Str) -> Bool {
+  all = connections(frame)
+  var chain = Set<Text>()
+  chain.add(name)
+  for _ in 0..frame.passes.size + 1 {
+    for member in chain.keys() { chain.add(other_eye(member)) }
+    for (pass, _, buffer) in all {
+      if is_eye(pass) and is_eye(buffer) and (chain.has(pass) or chain.has(buffer)) {
+        chain.extend([pass, buffer])
+      }
+    }
+  }
+
+  for (pass, access, buffer) in all {
+    if not chain.has(pass) and not chain.has(buffer) { continue }
+    if not all.has((other_eye(pass), access, other_eye(buffer))) { return false }
+    if is_eye(pass) and is_eye(buffer) and pass.last_bytes(1) != buffer.last_bytes(1) {
+      return false
+    }
+  }
+
+  outputs = frame.buffers.filter(buffer => buffer.is_output).map(buffer => buffer.name)
+  outputs.all(output => not chain.has(output) or outputs.has(other_eye(output)))
+}
+
+test "folds exactly the chains whose connections match" {
+  var folded_count = 0, refused_count = 0
+  for seed in 0..300 {
+    frame = prune(random_frame(seed, 7)).frame
+    names = (frame.passes + frame.buffers.map(buffer => buffer.name)).filter(name => is_eye(name))
+    expected = names.filter(name => should_fold(frame, name))
+    expect folded_names(frame) == expected
+    folded_count += expected.size
+    refused_count += names.size - expected.size
+  }
+
+  expect folded_count > 500 and refused_count > 500
+}
