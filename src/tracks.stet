@@ -1,0 +1,111 @@
+// When buffers are alive, how crowded that makes each step, and which of them can share a track.
+//
+// A step is a moment in the frame, at which one pass or one folded pair runs. `steps` has the step
+// of each pass.
+import ./frame { Buffer }
+
+// A run of steps, including both ends. So what a pass reads overlaps what it writes.
+pub data Span { first: Int, last: Int } where first <= last
+
+pub fn Span.covers(self, step: Int) -> Bool { @first <= step <= @last }
+
+// A buffer is alive from its first use to its last. An input is there from the start, and an output
+// stays to the end.
+spec fn is_alive(buffer: Buffer, steps: [Int], step: Int) -> Bool {
+  users = buffer.writers + buffer.readers
+  has_begun = buffer.is_input or any pass in users { steps.get(pass) is some(use) and use <= step }
+  is_still_needed = buffer.is_output
+    or any pass in users { steps.get(pass) is some(use) and use >= step }
+  has_begun and is_still_needed
+}
+
+pub fn lifetime(buffer: Buffer, steps: [Int], step_count: Size) -> Span {
+  claim every step in 0..step_count { result.covers(step) == is_alive(buffer, steps, step) }
+
+  uses = buffer.users().map(pass => steps[pass])
+  (some(first), some(last)) = (uses.min(), uses.max()) else panic("unused buffers were removed")
+  Span {
+    first: if buffer.is_input { 0 } else { first },
+    last: if buffer.is_output { step_count - 1 } else { last },
+  }
+}
+
+// How many buffers are alive at each step. This counts the frame's own buffers and knows nothing of
+// folding, which is why a folded pair counts twice.
+pub fn alive_counts(buffers: [Buffer], steps: [Int], step_count: Size) -> List<Int> {
+  claim result.size == step_count
+  claim every step in 0..step_count {
+    result[step] == buffers.count(buffer => is_alive(buffer, steps, step))
+  }
+
+  var counts = List.filled(step_count, 0)
+  for at, buffer in buffers {
+    invariant counts.size == step_count
+    invariant every step in 0..step_count {
+      counts[step] == buffers[..at].count(earlier => is_alive(earlier, steps, step))
+    }
+
+    span = lifetime(buffer, steps, step_count)
+    spec before = counts
+    for step in span.first..span.last + 1 {
+      invariant counts.size == step_count
+      invariant every other in 0..step_count {
+        counts[other] == before[other] + if span.first <= other < step { 1 } else { 0 }
+      }
+
+      counts[step] += 1
+    }
+  }
+
+  counts
+}
+
+// The step with the most buffers alive, or the earliest of several.
+pub fn most_crowded(counts: [Int]) -> Int {
+  require counts.size > 0
+  claim 0 <= result < counts.size
+  claim every count in counts { count <= counts[result] }
+  claim every step in 0..result { counts[step] < counts[result] }
+
+  var best = 0
+  for step, count in counts {
+    if count > counts[best] { best = step }
+  }
+
+  best
+}
+
+// A track for each span. If the spans are in order of their first steps, this uses as few tracks as
+// possible.
+pub fn pack(spans: [Span]) -> List<Int> {
+  claim result.size == spans.size
+  claim every b in 0..spans.size {
+    every a in 0..b {
+      if result[a] == result[b] { spans[a].last < spans[b].first }
+    }
+  }
+
+  var tracks = List<Int>(), busy_until = List<Int>()
+  for at, span in spans {
+    invariant tracks.size == at
+    invariant every a in 0..at {
+      0 <= tracks[a] < busy_until.size and spans[a].last <= busy_until[tracks[a]]
+    }
+
+    invariant every b in 0..at {
+      every a in 0..b {
+        if tracks[a] == tracks[b] { spans[a].last < spans[b].first }
+      }
+    }
+
+    if busy_until.find_where(last => last < span.first) is some(track) {
+      busy_until[track] = span.last
+      tracks.push(track)
+    } else {
+      tracks.push(busy_until.size)
+      busy_until.push(span.last)
+    }
+  }
+
+  tracks
+}
