@@ -3,7 +3,7 @@ import graph
 
 pub type Eye = left | right
 
-// `writers` and `readers` are positions in the frame's passes, in rising order.
+// `writers` and `readers` are positions in the frame's passes. Writers are in the order they draw.
 pub data Buffer {
   name: Text,
   writers: List<Int> = [],

@@ -1,9 +1,4 @@
-import ./fold
 import ./parse
-import ./prune
-import ./tracks
+import ./plan
 
-fn main() {
-  _ = fold.fold(prune.prune(parse.parse("")).frame)
-  _ = tracks.pack([])
-}
+fn main() { _ = plan.make(parse.parse(""), true) }

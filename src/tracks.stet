@@ -11,7 +11,7 @@ pub fn Span.covers(self, step: Int) -> Bool { @first <= step <= @last }
 
 // A buffer is alive from its first use to its last. An input is there from the start, and an output
 // stays to the end.
-spec fn is_alive(buffer: Buffer, steps: [Int], step: Int) -> Bool {
+pub spec fn is_alive(buffer: Buffer, steps: [Int], step: Int) -> Bool {
   users = buffer.writers + buffer.readers
   has_begun = buffer.is_input or any pass in users { steps.get(pass) is some(use) and use <= step }
   is_still_needed = buffer.is_output

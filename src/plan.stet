@@ -1,0 +1,116 @@
+// Puts the stages together: removes, folds, orders and packs a frame, ready to be shown.
+import ./fold { Folding, Refusal }
+import ./frame { Buffer, Frame }
+import ./order
+import ./prune
+import ./tracks { Span, is_alive }
+
+// One buffer, or a folded pair, on its track.
+pub data Bar { buffers: List<Int>, span: Span, track: Int }
+
+pub data Plan {
+  frame: Frame,  // What's left of the frame. Passes and buffers are numbered as in this.
+  steps: List<Int>,  // The step of each pass.
+  columns: List<List<Int>>,  // The pass, or the folded pair, at each step.
+  bars: List<Bar>,
+  alive: List<Int>,  // How many buffers are alive at each step.
+  crowded_step: Int,
+  removed_passes: List<Text>,
+  removed_buffers: List<Text>,
+  refusals: List<Refusal>,
+}
+
+pub fn Plan.peak(self) -> Int { @alive[@crowded_step] }
+
+pub fn Plan.track_count(self) -> Int { Set.of(@bars.map(bar => bar.track)).size }
+
+pub fn make(described: Frame, should_fold: Bool) -> Plan {
+  claim every buffer in result.frame.buffers {
+    every writer in buffer.writers {
+      every reader in buffer.readers { result.steps[writer] < result.steps[reader] }
+    }
+  }
+
+  claim every step in 0..result.columns.size {
+    result.alive[step] == result.frame.buffers.count(buffer => is_alive(buffer, result.steps, step))
+  }
+
+  claim every count in result.alive { count <= result.peak() }
+
+  pruned = prune.prune(described)
+  frame = pruned.frame
+  folding = if should_fold { fold.fold(frame) } else { fold.fold_nothing(frame) }
+  groups = groups_of(folding.pass_partners)
+  chosen = order.choose(merge_passes(frame, groups))
+  var steps = List.filled(frame.passes.size, 0), columns = List.filled(groups.size, List<Int>())
+  for group, passes in groups {
+    columns[chosen.steps[group]] = passes
+    for pass in passes { steps[pass] = chosen.steps[group] }
+  }
+
+  if not frame.buffers.all(buffer => is_written_before_read(buffer, steps)) {
+    panic("a pass was ordered before one whose output it reads")
+  }
+
+  alive = tracks.alive_counts(frame.buffers, steps, columns.size)
+  Plan {
+    bars: pack_bars(frame, folding, steps, columns.size),
+    crowded_step: tracks.most_crowded(alive),
+    frame,
+    steps,
+    columns,
+    alive,
+    removed_passes: pruned.removed_passes,
+    removed_buffers: pruned.removed_buffers,
+    refusals: folding.refusals,
+  }
+}
+
+fn is_written_before_read(buffer: Buffer, steps: [Int]) -> Bool {
+  claim result == every writer in buffer.writers {
+    every reader in buffer.readers { steps[writer] < steps[reader] }
+  }
+
+  last_write = buffer.writers.map(pass => steps[pass]).max() else return true
+  first_read = buffer.readers.map(pass => steps[pass]).min() else return true
+  last_write < first_read
+}
+
+// Each folded pair, and each of the others by itself.
+fn groups_of(partners: [Int]) -> List<List<Int>> {
+  var groups = List<List<Int>>()
+  for id, partner in partners {
+    if id == partner { groups.push([id]) } else if id < partner { groups.push([id, partner]) }
+  }
+
+  groups
+}
+
+// The frame with one pass for each group. It keeps both eyes' buffers, so that the order is chosen
+// with folded buffers counting twice.
+fn merge_passes(frame: Frame, groups: [List<Int>]) -> Frame {
+  var group_of = List.filled(frame.passes.size, 0)
+  for group, passes in groups {
+    for pass in passes { group_of[pass] = group }
+  }
+
+  Frame {
+    passes: groups.map(passes => frame.passes[passes[0]]),
+    buffers: frame.buffers.map(buffer => Buffer {
+      ..buffer,
+      writers: Set.of(buffer.writers.map(pass => group_of[pass])).keys(),
+      readers: Set.of(buffer.readers.map(pass => group_of[pass])).keys(),
+    }),
+  }
+}
+
+// Folded buffers are used at the same steps, so either one's lifetime stands for both.
+fn pack_bars(frame: Frame, folding: Folding, steps: [Int], step_count: Size) -> List<Bar> {
+  var bars = groups_of(folding.buffer_partners).map(buffers => {
+    Bar { buffers, span: tracks.lifetime(frame.buffers[buffers[0]], steps, step_count), track: 0 }
+  })
+
+  bars.sort_by(bar => (bar.span.first, -bar.span.last))
+  for at, track in tracks.pack(bars.map(bar => bar.span)) { bars[at].track = track }
+  bars
+}

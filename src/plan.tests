@@ -1,0 +1,71 @@
+import ./helpers { random_frame }
+import ./parse { parse }
+
+const stereo = """
+  pass warp reads ldr.L ldr.R writes panel
+  pass light.L writes hdr.L
+  pass light.R writes hdr.R
+  pass tone.L reads hdr.L writes ldr.L
+  pass tone.R reads hdr.R writes ldr.R
+  pass debug reads hdr.L writes view
+  output panel
+  """
+
+fn Plan.sequence(self) -> List<Text> {
+  @columns.map(passes => passes.map(pass => @frame.passes[pass]).join("+"))
+}
+
+test "folded buffers take one track, and count twice" {
+  plan = make(parse(stereo), true)
+  expect plan.removed_passes == ["debug"]
+  expect plan.sequence() == ["light.L+light.R", "tone.L+tone.R", "warp"]
+  expect plan.alive == [2, 4, 3] and plan.crowded_step == 1
+  expect plan.track_count() == 2
+}
+
+test "without folding, one eye is finished before the other begins" {
+  plan = make(parse(stereo), false)
+  expect plan.sequence() == ["light.L", "tone.L", "light.R", "tone.R", "warp"]
+  expect plan.alive == [1, 2, 2, 3, 3] and plan.crowded_step == 3
+}
+
+test "each pass runs once, and writers keep their order" (seed: u32, should_fold: Bool) {
+  plan = make(random_frame(seed, 8), should_fold)
+  expect plan.columns.flat_map(passes => passes).sorted()
+    == List.filled_by(plan.frame.passes.size, pass => pass)
+  for step, passes in plan.columns { expect passes.all(pass => plan.steps[pass] == step) }
+  for buffer in plan.frame.buffers {
+    expect buffer.writers.map(pass => plan.steps[pass]).is_sorted()
+  }
+}
+
+test "no buffer is overwritten on its track while it's needed" (seed: u32, should_fold: Bool) {
+  plan = make(random_frame(seed, 8), should_fold)
+  buffers = plan.frame.buffers
+  expect plan.bars.flat_map(bar => bar.buffers).sorted() == List.filled_by(buffers.size, id => id)
+
+  // Plays the frame, keeping the bar that each track holds.
+  var held = Map<Int, Bar>()
+  for bar in plan.bars {
+    if bar.buffers.any(id => buffers[id].is_input) { held[bar.track] = bar }
+  }
+
+  for passes in plan.columns {
+    for bar in plan.bars {
+      if bar.buffers.any(id => buffers[id].writers.any(pass => passes.has(pass))) {
+        is_first = bar.buffers.all(id => passes.has(buffers[id].writers[0]))
+        if is_first { held[bar.track] = bar }
+      }
+    }
+
+    for bar in plan.bars {
+      if bar.buffers.any(id => buffers[id].users().any(pass => passes.has(pass))) {
+        expect held.get(bar.track) == bar
+      }
+    }
+  }
+
+  for bar in plan.bars {
+    if bar.buffers.any(id => buffers[id].is_output) { expect held.get(bar.track) == bar }
+  }
+}
