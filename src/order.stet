@@ -1,12 +1,48 @@
 // Chooses an order for a frame's passes that keeps few buffers alive at once.
 import ./frame { Frame, graph_of }
+import ./search { Search }
 import ./tracks
 
 // `steps` has each pass's place in the order, and `peak` is the most buffers that are alive at
 // once.
 pub data Order { steps: List<Int>, peak: Int }
 
-pub fn choose(frame: Frame) -> Order { first_guess(frame) }
+// `is_fewest` is set only if no order has a lower peak.
+pub data Choice { order: Order, is_fewest: Bool }
+
+// Roughly how many values one search may look at. It's counted and not timed, so that a frame
+// always gets the same chart.
+const default_effort = 60_000_000
+
+// Finding the best order is NP-hard. This bisects on the peak, with searches that are complete for
+// most real frames and get narrower as frames grow. The very largest keep the first guess.
+pub fn choose(frame: Frame, effort: Int = default_effort) -> Choice {
+  var best = first_guess(frame)
+  search = Search(frame, best.steps)
+  frame_size = frame.passes.size + frame.buffers.sum(buffer => buffer.users().size)
+  width = effort / frame_size / frame.passes.size
+
+  // The first search has the peak that's already reached, and only shortens the lifetimes.
+  var certain_floor = search.lower_bound(), floor = certain_floor, target = best.peak
+  while width > 0 {
+    match search.run(target, width) {
+      :found(sequence) => {
+        best = order_of(frame, sequence)
+        if best.peak > target { panic("the search miscounted the buffers") }
+      }
+      :impossible => {
+        floor = target + 1
+        certain_floor = floor
+      }
+      :gave_up => if target < best.peak { floor = target + 1 }
+    }
+
+    if floor >= best.peak { break }
+    target = (floor + best.peak) / 2
+  }
+
+  Choice { is_fewest: best.peak == certain_floor, order: best }
+}
 
 fn order_of(frame: Frame, sequence: [Int]) -> Order {
   var steps = List.filled(sequence.size, 0)

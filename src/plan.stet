@@ -15,6 +15,7 @@ pub data Plan {
   bars: List<Bar>,
   alive: List<Int>,  // How many buffers are alive at each step.
   crowded_step: Int,
+  is_fewest: Bool,  // Whether it's certain that no order of these columns is less crowded.
   removed_passes: List<Text>,
   removed_buffers: List<Text>,
   refusals: List<Refusal>,
@@ -44,8 +45,8 @@ pub fn make(described: Frame, should_fold: Bool) -> Plan {
   chosen = order.choose(merge_passes(frame, groups))
   var steps = List.filled(frame.passes.size, 0), columns = List.filled(groups.size, List<Int>())
   for group, passes in groups {
-    columns[chosen.steps[group]] = passes
-    for pass in passes { steps[pass] = chosen.steps[group] }
+    columns[chosen.order.steps[group]] = passes
+    for pass in passes { steps[pass] = chosen.order.steps[group] }
   }
 
   if not frame.buffers.all(buffer => is_written_before_read(buffer, steps)) {
@@ -56,6 +57,7 @@ pub fn make(described: Frame, should_fold: Bool) -> Plan {
   Plan {
     bars: pack_bars(frame, folding, steps, columns.size),
     crowded_step: tracks.most_crowded(alive),
+    is_fewest: chosen.is_fewest,
     frame,
     steps,
     columns,

@@ -1,0 +1,104 @@
+import ./helpers { random_frame }
+import ./parse { parse }
+import ./prune { prune }
+
+// The buffers that are alive while `pass` runs, after the passes in `done`.
+fn alive_during(frame: Frame, done: [Int], pass: Int) -> Int {
+  frame.buffers.count(buffer => {
+    users = buffer.writers + buffer.readers
+    has_begun = buffer.is_input or users.any(user => user == pass or done.has(user))
+    has_begun and (buffer.is_output or users.any(user => not done.has(user)))
+  })
+}
+
+fn may_run(frame: Frame, done: [Int], pass: Int) -> Bool {
+  not done.has(pass) and frame.buffers.all(buffer => buffer.writers.all(writer => {
+    is_needed = buffer.readers.has(pass) or (buffer.writers.has(pass) and writer < pass)
+    done.has(writer) or not is_needed
+  }))
+}
+
+// Tries every way to go on from `done`, for one that stays under `limit`.
+fn can_stay_under(frame: Frame, done: [Int], limit: Int) -> Bool {
+  if done.size == frame.passes.size { return true }
+  for pass in 0..frame.passes.size {
+    fits = may_run(frame, done, pass) and alive_during(frame, done, pass) < limit
+    if fits and can_stay_under(frame, done + [pass], limit) { return true }
+  }
+
+  false
+}
+
+// Runs the passes in this order, which has to be a legal one, and returns its peak.
+fn play(frame: Frame, order: Order) -> Int {
+  var done = List<Int>(), peak = 0
+  for step in 0..frame.passes.size {
+    pass = order.steps.find(step) else panic("no pass runs at step {step}")
+    expect may_run(frame, done, pass)
+    peak = max(peak, alive_during(frame, done, pass))
+    done.push(pass)
+  }
+
+  peak
+}
+
+test "the hungrier branch goes first" {
+  frame = parse("""
+    pass hud writes ui
+    pass geometry writes albedo normal depth
+    pass light reads albedo normal depth writes color
+    pass blend reads ui color writes panel
+    output panel
+    """)
+  expect first_guess(frame).peak == 5
+  expect choose(frame) == Choice { order: Order { steps: [2, 0, 1, 3], peak: 4 }, is_fewest: true }
+}
+
+test "passes keep their listed order where it makes no difference" {
+  frame = parse("pass a writes x\npass b writes y\npass c writes z\noutput z y x")
+  expect choose(frame).order.steps == [0, 1, 2]
+}
+
+test "a small frame gets the best of all its orders" {
+  set_time_limit(120s)
+  var improved_count = 0
+  for seed in 0..200 {
+    frame = prune(random_frame(seed, 6)).frame
+    chosen = choose(frame)
+    expect play(frame, chosen.order) == chosen.order.peak
+    expect chosen.is_fewest and not can_stay_under(frame, [], chosen.order.peak)
+    if chosen.order.peak < first_guess(frame).peak { improved_count += 1 }
+  }
+
+  expect improved_count > 20
+}
+
+test "a narrow search gives a legal order, and only calls it the best if it is" {
+  var missed_count = 0
+  for seed in 0..200 {
+    frame = prune(random_frame(seed, 6)).frame
+    fewest = choose(frame).order.peak  // The test above checks this, on the same frames.
+    for effort in [0, 400, 1000] {
+      chosen = choose(frame, effort)
+      expect play(frame, chosen.order) == chosen.order.peak <= first_guess(frame).peak
+      if chosen.order.peak > fewest {
+        expect not chosen.is_fewest
+        missed_count += 1
+      }
+    }
+  }
+
+  expect missed_count > 20
+}
+
+test "a frame with more passes than a word has bits" {
+  var text = "output sum40\npass start writes sum0\n"
+  for n in 0..40 { text.add("pass draw{n} writes layer{n}\n") }
+  for n in 0..40 {
+    text.add("pass add{n} reads sum{n} layer{n} writes sum{n + 1}\n")
+  }
+
+  frame = parse(text)
+  chosen = choose(frame)
+  expect play(frame, chosen.order) == 3 and chosen.is_fewest
+}

@@ -1,0 +1,148 @@
+// Searches for an order of passes in which no more than a given number of buffers are alive at
+// once.
+//
+// It builds orders backward from the end of the frame, so that a pass is only placed once something
+// needs it. Which buffers are alive depends on the set of passes that are placed, and not on their
+// order, so one partial order stands for all those with the same set. If there are too many sets,
+// it keeps the most promising, as a beam search does.
+import graph
+import ./frame { Frame, graph_of }
+
+pub type Outcome =
+  | found(List<Int>)  // The passes, in order.
+  | impossible        // Every order was ruled out.
+  | gave_up
+
+pub type Search {
+  needs: graph.Graph,
+  uses: List<List<Int>>,  // The buffers that each pass reads or writes.
+  buffers: List<Usage>,
+  tie_breaks: List<Int>,
+  start: Ending,
+}
+
+data Usage { user_count: Int, is_input: Bool, is_output: Bool }
+
+// The last few passes of an order.
+data Ending {
+  backward: List<Int> = [],
+  placed: List<u64>,  // The same passes, as a set of bits.
+  ready: List<Int>,  // The passes that could go just before them.
+  followers_left: List<Int>,  // For each pass, how many that need it aren't placed yet.
+  users_left: List<Int>,  // For each buffer, how many of its passes aren't placed yet.
+  alive: Int,  // The buffers that are alive just before these passes.
+  total: Int = 0,  // The sum of the buffers alive at each, which is low if bars are short.
+}
+
+// One more pass in front of an ending, with the `alive` and `total` that it leads to.
+data Move { alive: Int, total: Int, ending: Int, tie_break: Int, pass: Int }
+
+fn is_better(a: Move, b: Move) -> Bool {
+  (a.alive, a.total, a.ending, b.tie_break) < (b.alive, b.total, b.ending, a.tie_break)
+}
+
+// Where it makes no difference, passes keep the order that they have in `preferred_steps`.
+pub fn Search.new(frame: Frame, preferred_steps: [Int]) -> Search {
+  pass_count = frame.passes.size
+  needs = graph_of(pass_count, frame.dependencies())
+  var followers_left = List.filled(pass_count, 0), uses = List.filled(pass_count, List<Int>())
+  for needed in needs.targets { followers_left[needed] += 1 }
+  for id, buffer in frame.buffers {
+    for pass in buffer.users() { uses[pass].push(id) }
+  }
+
+  buffers = frame.buffers.map(buffer => {
+    Usage {
+      user_count: buffer.users().size,
+      is_input: buffer.is_input,
+      is_output: buffer.is_output,
+    }
+  })
+
+  start = Ending {
+    placed: List.filled(pass_count.ceil_div(64), u64(0)),
+    ready: List.filled_by(pass_count, pass => pass).filter(pass => followers_left[pass] == 0),
+    followers_left,
+    users_left: buffers.map(buffer => buffer.user_count),
+    alive: buffers.count(buffer => buffer.is_output),
+  }
+
+  Search { needs, uses, buffers, tie_breaks: preferred_steps, start }
+}
+
+// No order has a lower peak than this, since a pass's buffers are all alive together, and so are
+// the inputs, and so are the outputs.
+pub fn Search.lower_bound(self) -> Int {
+  widest_pass = @uses.map(used => used.size).max() else panic("a frame has a pass")
+  max(widest_pass, max(@start.alive, @buffers.count(buffer => buffer.is_input)))
+}
+
+// Keeps at most `width` endings of each length.
+pub fn Search.run(self, max_alive: Int, width: Int) -> Outcome {
+  require width > 0
+
+  var endings: List<Ending> = [@start], is_complete = true
+  for _ in 0..@uses.size {
+    var moves = Heap.of(@moves_from(endings, max_alive), is_better)
+    var longer = List<Ending>(), seen = Set<List<u64>>()
+    while moves.pop(is_better) is some(move) {
+      var placed = copy endings[move.ending].placed
+      placed[move.pass / 64] |= u64(1) << (move.pass % 64)
+      if seen.has(placed) { continue }
+      if longer.size == width {
+        is_complete = false
+        break
+      }
+
+      seen.add(placed)
+      longer.push(@extend(endings[move.ending], move, placed))
+    }
+
+    if longer.is_empty() {
+      return if is_complete { :impossible } else { :gave_up }
+    }
+
+    endings = longer
+  }
+
+  :found(endings[0].backward.reversed())
+}
+
+fn Search.moves_from(self, endings: [Ending], max_alive: Int) -> List<Move> {
+  var moves = List<Move>()
+  for index, ending in endings {
+    for pass in ending.ready {
+      var dying = 0, born = 0
+      for id in @uses[pass] {
+        buffer = @buffers[id]
+        if ending.users_left[id] == buffer.user_count and not buffer.is_output { dying += 1 }
+        if ending.users_left[id] == 1 and not buffer.is_input { born += 1 }
+      }
+
+      during = ending.alive + dying
+      if during > max_alive { continue }
+      moves.push(Move {
+        alive: during - born,
+        total: ending.total + during,
+        ending: index,
+        tie_break: @tie_breaks[pass],
+        pass,
+      })
+    }
+  }
+
+  moves
+}
+
+fn Search.extend(self, ending: Ending, move: Move, take placed: List<u64>) -> Ending {
+  var longer = Ending { ..ending, placed, alive: move.alive, total: move.total }
+  longer.backward.push(move.pass)
+  longer.ready.retain(pass => pass != move.pass)
+  for id in @uses[move.pass] { longer.users_left[id] -= 1 }
+  for needed in @needs.successors(move.pass) {
+    longer.followers_left[needed] -= 1
+    if longer.followers_left[needed] == 0 { longer.ready.push(needed) }
+  }
+
+  longer
+}
