@@ -1,4 +1,47 @@
+// The passchart command: reads a frame's description, and prints or saves its plan.
+import cli
+import io
+import system
 import ./parse
 import ./plan
+import ./wording
 
-fn main() { _ = plan.make(parse.parse(""), true) }
+// Orders the drawing passes of a headset frame, and charts its image buffers beneath them.
+data Options {
+  file: cli.FileOrDash?,  // the frame's description; standard input if it's left out
+  out: cli.FileOrDash?,   // save to this file instead of printing
+  no_fold: Bool,          // keep the eyes apart, even where they match
+}
+
+Options is cli.Cli { file as "FILE", out as "-o --out" }
+
+fn run(options: Options) {
+  source = options.file?.path()
+  out = options.out?.path()
+  if source is some(from) and out is some(to) and io.is_same_file(from, to) {
+    fail cli.invalid("passchart", "--out would overwrite the frame's description")
+  }
+
+  bytes = io.reader_or_stdin(source).read_all()
+  text = bytes.utf8() else fail parse.Mistake { line: none, message: "the description isn't UTF-8" }
+  planned = plan.make(parse.parse(text), not options.no_fold)
+  output = wording.as_text(planned)
+  io.save_or_print(out, add => add(output))
+}
+
+fn report_mistake(mistake: parse.Mistake) -> u8 {
+  place = if mistake.line is some(line) { "line {line}: " } else { "" }
+  io.report(1, "passchart: {system.unquoted_line(place + mistake.message)}")
+}
+
+fn main() -> u8 {
+  run(cli.read<Options>("passchart")) catch failure {
+    return match failure {
+      cli.Error(e) => cli.report(e)
+      parse.Mistake(mistake) => report_mistake(mistake)
+      io.Error(e) => io.report(2, "passchart: {e}")
+    }
+  }
+
+  0
+}

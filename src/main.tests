@@ -1,0 +1,83 @@
+// These tests run the real main on a simulated machine.
+import server/scenarios { CommandResult, read_file, run_command, write_file }
+
+const stereo = """
+  frame Hall
+  pass light.L writes hdr.L
+  pass light.R writes hdr.R
+  pass debug reads hdr.L writes view
+  pass warp reads hdr.L hdr.R writes panel
+  pass cursor.R writes panel
+  output panel
+  """
+
+const stereo_text = """
+  Hall
+  4 passes in 3 steps, 3 buffers on 2 tracks.
+  Most crowded: 3 buffers alive at step 2, warp. No order of these steps needs fewer.
+
+  step  alive  pass
+     1      2  light ×2
+     2      3  warp
+     3      1  cursor.R
+
+  track  from  to  buffer
+      1     1   2  hdr ×2
+      2     2   3  panel
+
+  Removed passes: debug.
+  Removed buffers: view.
+  Not folded (cursor): cursor.R has no matching cursor.L.
+
+  """
+
+fn with_tool(scene: fn()) {
+  scenarios.run(main, autostart: false, files: [("in", stereo)], scene)
+}
+
+fn refusal(exit_code: u8, message: Str) -> CommandResult {
+  CommandResult { exit_code, stderr: "passchart: {message}\n" }
+}
+
+test "prints the plan of a file or of standard input, or saves it" with scenarios {
+  with_tool(() => {
+    expect run_command("in") == CommandResult { stdout: stereo_text }
+    expect run_command("", input: stereo) == CommandResult { stdout: stereo_text }
+    expect run_command("in -o plan") == CommandResult {}
+    expect read_file("plan") == stereo_text
+    expect run_command("in --no-fold").stdout.contains("4 passes in 4 steps, 3 buffers on 3 tracks")
+  })
+}
+
+test "a failure has a message and an exit code, and leaves files alone" with scenarios {
+  with_tool(() => {
+    write_file("out", "earlier")
+    expect run_command("-o out", input: "\noutput x")
+      == refusal(1, "line 2: no pass writes the output `x`")
+    expect read_file("out") == "earlier"
+    write_file("binary", [u8(0xff)])
+    expect run_command("binary") == refusal(1, "the description isn't UTF-8")
+    expect run_command("missing") == refusal(2, "\"missing\": no such file or folder")
+    expect run_command("in -o ./in").exit_code == 2
+    expect read_file("in") == stereo
+  })
+}
+
+table Word    | text: Str {
+  pass        | "\npass"
+  output      | "\noutput"
+  input       | "\ninput"
+  reads       | "reads"
+  writes      | "writes"
+  left        | "a.L"
+  right       | "a.R"
+  shared_name | "a"
+  other       | "b.L"
+}
+
+test "any words are either refused or planned" (words: List<Word>) {
+  text = "output z\npass y reads a.L writes z\npass x writes a.L "
+    + words.map(word => word.text).join(" ")
+  frame = parse.parse(text) catch _ { return }
+  expect plan.make(frame, true).peak() >= 2
+}
