@@ -1,7 +1,8 @@
-// The passchart command: reads a frame's description, and prints or saves its plan.
+// The passchart command: reads a frame's description, and prints or saves its chart.
 import cli
 import io
 import system
+import ./chart
 import ./parse
 import ./plan
 import ./wording
@@ -10,6 +11,7 @@ import ./wording
 data Options {
   file: cli.FileOrDash?,  // the frame's description; standard input if it's left out
   out: cli.FileOrDash?,   // save to this file instead of printing
+  text: Bool,             // write the plan as text instead of SVG
   no_fold: Bool,          // keep the eyes apart, even where they match
 }
 
@@ -25,7 +27,7 @@ fn run(options: Options) {
   bytes = io.reader_or_stdin(source).read_all()
   text = bytes.utf8() else fail parse.Mistake { line: none, message: "the description isn't UTF-8" }
   planned = plan.make(parse.parse(text), not options.no_fold)
-  output = wording.as_text(planned)
+  output = if options.text { wording.as_text(planned) } else { chart.draw(planned) }
   io.save_or_print(out, add => add(output))
 }
 

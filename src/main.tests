@@ -41,11 +41,20 @@ fn refusal(exit_code: u8, message: Str) -> CommandResult {
 
 test "prints the plan of a file or of standard input, or saves it" with scenarios {
   with_tool(() => {
-    expect run_command("in") == CommandResult { stdout: stereo_text }
-    expect run_command("", input: stereo) == CommandResult { stdout: stereo_text }
-    expect run_command("in -o plan") == CommandResult {}
+    expect run_command("in --text") == CommandResult { stdout: stereo_text }
+    expect run_command("--text", input: stereo) == CommandResult { stdout: stereo_text }
+    expect run_command("in --text -o plan") == CommandResult {}
     expect read_file("plan") == stereo_text
     expect run_command("in --no-fold").stdout.contains("4 passes in 4 steps, 3 buffers on 3 tracks")
+  })
+}
+
+test "the chart is what's printed or saved unless text is asked for" with scenarios {
+  with_tool(() => {
+    svg = chart.draw(plan.make(parse.parse(stereo), true))
+    expect run_command("in") == CommandResult { stdout: svg }
+    expect run_command("in -o chart.svg") == CommandResult {}
+    expect read_file("chart.svg") == svg
   })
 }
 
@@ -75,9 +84,10 @@ table Word    | text: Str {
   other       | "b.L"
 }
 
-test "any words are either refused or planned" (words: List<Word>) {
+test "any words are either refused or charted" (words: List<Word>) {
   text = "output z\npass y reads a.L writes z\npass x writes a.L "
     + words.map(word => word.text).join(" ")
   frame = parse.parse(text) catch _ { return }
-  expect plan.make(frame, true).peak() >= 2
+  planned = plan.make(frame, true)
+  expect planned.peak() >= 2 and chart.draw(planned).ends_with("</svg>\n")
 }

@@ -1,0 +1,203 @@
+// Draws a plan as SVG: passes across the top, buffers on tracks beneath them, and then the
+// crowding.
+import markup
+import unicode/wrapping
+import ./frame { eye_of }
+import ./layout {
+  Layout, crowding_height, label_offset, margin, text_width, track_height, tracks_left,
+}
+import ./plan { Bar, Plan }
+import ./wording
+
+const style: Html = embed "style.html"
+const line_height = 19
+
+// These are also the names of classes in the style sheet.
+type Tint = left | right | shared
+type Dot = write | read
+
+// The color of a pass or a buffer, or both eyes' colors if it's folded.
+fn tints_of(first_name: Str, count: Int) -> List<Tint> {
+  if count == 2 { return [:left, :right] }
+  match eye_of(first_name) {
+    some(:left) => [:left]
+    some(:right) => [:right]
+    none => [:shared]
+  }
+}
+
+pub fn draw(plan: Plan) -> Text {
+  layout = Layout(plan)
+  legend_y = layout.crowding_bottom + 62
+  notes = wording.notes(plan).flat_map(note => {
+    wrapping.at_spaces(note, F64(layout.width - 2 * margin), line => F64(text_width(line)))
+  })
+
+  var note_lines = List<Html>()
+  for at, note in notes {
+    y = legend_y + 34 + at * line_height
+    note_lines.push("<text class='quiet' x='{margin}' y='{y}'>{note}</text>\n")
+  }
+
+  width = layout.width
+  height = legend_y + 34 + notes.size * line_height
+  svg: Html = """
+    <svg xmlns="http://www.w3.org/2000/svg" width="{width}" height="{height}" viewBox="0 0 {width} {height}">
+    <title>{wording.title(plan)}</title>
+    {style}<rect class="paper" width="{width}" height="{height}"/>
+    <text class="title" x="{margin}" y="42">{wording.title(plan)}</text>
+    <text class="quiet" x="{margin}" y="66">{wording.totals(plan)}</text>
+    <text class="alarm" x="{margin}" y="85">{wording.crowding(plan)}</text>
+    {lanes(plan, layout)}{crowding(plan, layout)}{passes(plan, layout)}{bars(plan, layout)}
+    {legend(legend_y)}{note_lines}</svg>
+
+    """
+  svg.xml()
+}
+
+fn row_label(text: Str, y: Int) -> Html {
+  "<text class='quiet' x='{tracks_left - 8}' y='{y + 4}' text-anchor='end'>{text}</text>\n"
+}
+
+fn lanes(plan: Plan, layout: Layout) -> List<Html> {
+  var parts = List<Html>()
+  width = layout.tracks_right - tracks_left
+  for track in 0..plan.track_count() {
+    y = layout.track_y(track)
+    parts.push(row_label("track {track + 1}", y))
+    if track % 2 == 0 {
+      parts.push("""
+        <rect class="lane" x="{tracks_left}" y="{y - 26}" width="{width}" height="{track_height}"/>
+        """)
+    }
+  }
+
+  parts
+}
+
+// A column for the buffers that are alive at each step, and the mark on the most crowded.
+fn crowding(plan: Plan, layout: Layout) -> List<Html> {
+  bottom = layout.crowding_bottom
+  mark_x = layout.step_xs[plan.crowded_step]
+  top = layout.passes_y - 17
+  var parts: List<Html> = [row_label("alive", bottom - 8)]
+  parts.push("""
+    <rect class="crowded" x="{mark_x - 22}" y="{top}" width="44" height="{bottom + 6 - top}" rx="8"/>
+    <text class="alarm" x="{mark_x}" y="{bottom + 24}" text-anchor="middle">most crowded</text>
+
+    """)
+  for step, count in plan.alive {
+    x = layout.step_xs[step]
+    height = (count * crowding_height).ceil_div(plan.peak())
+    (fill, ink) = if count == plan.peak() { ("peak", "alarm") } else { ("count", "quiet") }
+    parts.push("""
+      <g class="alive"><rect class="{fill}" x="{x - 14}" y="{bottom - height}" width="28" height="{height}"/>
+      <text class="{ink}" x="{x}" y="{bottom - height - 5}" text-anchor="middle">{count}</text></g>
+
+      """)
+  }
+
+  parts
+}
+
+// Each pass has a numbered head, its name, and a line down to its lowest dot.
+fn passes(plan: Plan, layout: Layout) -> List<Html> {
+  var lowest_tracks = List.filled(plan.columns.size, 0)
+  for bar in plan.bars {
+    for pass in plan.frame.buffers[bar.buffers[0]].users() {
+      edit lowest = lowest_tracks[plan.steps[pass]]
+      lowest = max(lowest, bar.track)
+    }
+  }
+
+  y = layout.passes_y
+  var parts: List<Html> = [row_label("passes", y)]
+  parts.push("<path class='rail' d='M{tracks_left} {y}H{layout.tracks_right}'/>\n")
+  for step, column in plan.columns {
+    x = layout.step_xs[step]
+    names = column.map(pass => plan.frame.passes[pass])
+    parts.push("""
+      <g class="pass"><title>{names.join(" and ")}</title>
+      <path class="stem" d="M{x} {y}V{layout.track_y(lowest_tracks[step])}"/>
+      {head(x, y, tints_of(names[0], names.size))}
+      <text class="number" x="{x}" y="{y + 4}" text-anchor="middle">{step + 1}</text>
+      <text transform="translate({x + 6} {y - 21}) rotate(-45)">{wording.pass_label(plan, step)}</text></g>
+
+      """)
+  }
+
+  parts
+}
+
+// A folded pair's head is half in each eye's color.
+fn head(x: Int, y: Int, tints: [Tint]) -> Html {
+  whole: Html = "<circle class='{tints[0].name}' cx='{x}' cy='{y}' r='13'/>"
+  second = tints.get(1) else return whole
+  "{whole}<path class='{second.name}' d='M{x} {y - 13}a13 13 0 0 1 0 26z'/>"
+}
+
+// A line for each buffer, so that a folded pair is twice as thick.
+fn strands(from: Int, to: Int, y: Int, tints: [Tint]) -> List<Html> {
+  var parts = List<Html>()
+  for at, tint in tints {
+    top = y - 3 * tints.size + 6 * at
+    parts.push(
+      "<rect class='{tint.name}' x='{from}' y='{top}' width='{to - from}' height='6' rx='3'/>"
+    )
+  }
+
+  parts
+}
+
+fn dot(kind: Dot, x: Int, y: Int) -> Html {
+  radius = if kind == :write { 7 } else { 5 }
+  "<circle class='{kind.name}' cx='{x}' cy='{y}' r='{radius}'/>"
+}
+
+fn bars(plan: Plan, layout: Layout) -> List<Html> {
+  plan.bars.map(bar => draw_bar(plan, layout, bar))
+}
+
+// An input comes in from the left edge, and an output runs on to the right one.
+fn draw_bar(plan: Plan, layout: Layout, bar: Bar) -> Html {
+  buffer = plan.frame.buffers[bar.buffers[0]]
+  names = bar.buffers.map(id => plan.frame.buffers[id].name)
+  y = layout.track_y(bar.track)
+  first_x = layout.step_xs[bar.span.first]
+  from = if buffer.is_input { tracks_left } else { first_x - 12 }
+  to = if buffer.is_output { layout.tracks_right } else { layout.step_xs[bar.span.last] + 12 }
+  var dots = List<Html>()
+  for (kind, users) in [(Dot.write, buffer.writers), (Dot.read, buffer.readers)] {
+    for step in Set.of(users.map(pass => plan.steps[pass])) {
+      dots.push(dot(kind, layout.step_xs[step], y))
+    }
+  }
+
+  """
+    <g class="buffer"><title>{names.join(" and ")}</title>
+    {strands(from, to, y, tints_of(buffer.name, names.size))}{dots}
+    <text class="name" x="{first_x + label_offset}" y="{y - 11}">{wording.bar_label(plan, bar)}</text></g>
+
+    """
+}
+
+fn legend(y: Int) -> List<Html> {
+  colors: List<(Text, List<Tint>)> = [
+    ("left eye", [:left]),
+    ("right eye", [:right]),
+    ("both, folded: counts twice", [:left, :right]),
+    ("shared", [:shared]),
+  ]
+  var parts = List<Html>(), x = margin
+  for kind in Dot.all {
+    parts.push("{dot(kind, x + 7, y)}<text x='{x + 21}' y='{y + 4}'>{kind.name}</text>\n")
+    x += 45 + text_width(kind.name)
+  }
+
+  for (label, tints) in colors {
+    parts.push("{strands(x, x + 28, y, tints)}<text x='{x + 35}' y='{y + 4}'>{label}</text>\n")
+    x += 59 + text_width(label)
+  }
+
+  parts
+}

@@ -1,0 +1,29 @@
+import ./parse { parse }
+import ./plan as planning
+
+fn chart_of(text: Str) -> Text { draw(planning.make(parse(text), true)) }
+
+test "a folded pair has one head, one bar and one dot for each use" {
+  svg = chart_of(
+    "pass a.L writes x.L\npass a.R writes x.R\npass b reads x.L x.R writes y\noutput y"
+  )
+  expect svg.count("class=\"pass\"") == 2 and svg.count("class=\"buffer\"") == 2
+  expect svg.contains(">a ×2<") and svg.contains(">x ×2<")
+
+  // The legend has one more of each dot.
+  expect svg.count("class='write'") == 3 and svg.count("class='read'") == 2
+}
+
+test "names can't add markup" {
+  svg = chart_of("frame <b>&\npass <i> writes <u>\npass <s> writes <q>\noutput <u>")
+  expect not svg.contains(each("<b>", "<i>", "<u>", "<s>", "<q>"))
+  expect svg.contains("&lt;b&gt;&amp;")
+}
+
+test "a long name widens its own step, and stays on the page" {
+  name = "w".repeat(200)
+  layout =
+    Layout(planning.make(parse("pass a writes x {name}\npass b reads x writes y\noutput y"), true))
+  expect layout.step_xs[1] > layout.step_xs[0] + label_offset + text_width(name)
+  expect layout.tracks_right - layout.step_xs[1] < 100 and layout.width > layout.tracks_right
+}
