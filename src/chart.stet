@@ -11,6 +11,7 @@ import ./wording
 
 const style: Html = embed "style.html"
 const line_height = 19
+const max_note_width = 1100
 
 // These are also the names of classes in the style sheet.
 type Tint = left | right | shared
@@ -29,17 +30,18 @@ fn tints_of(first_name: Str, count: Int) -> List<Tint> {
 pub fn draw(plan: Plan) -> Text {
   layout = Layout(plan)
   legend_y = layout.crowding_bottom + 62
+  note_width = min(layout.width - 2 * margin, max_note_width)
   notes = wording.notes(plan).flat_map(note => {
-    wrapping.at_spaces(note, F64(layout.width - 2 * margin), line => F64(text_width(line)))
+    wrapping.at_spaces(note, F64(note_width), line => F64(text_width(line)))
   })
 
-  var note_lines = List<Html>()
+  var note_lines = List<Html>(), width = layout.width
   for at, note in notes {
     y = legend_y + 34 + at * line_height
     note_lines.push("<text class='quiet' x='{margin}' y='{y}'>{note}</text>\n")
+    width = max(width, text_width(note) + 2 * margin)  // One long name can't be wrapped.
   }
 
-  width = layout.width
   height = legend_y + 34 + notes.size * line_height
   svg: Html = """
     <svg xmlns="http://www.w3.org/2000/svg" width="{width}" height="{height}" viewBox="0 0 {width} {height}">

@@ -25,5 +25,11 @@ test "a long name widens its own step, and stays on the page" {
   layout =
     Layout(planning.make(parse("pass a writes x {name}\npass b reads x writes y\noutput y"), true))
   expect layout.step_xs[1] > layout.step_xs[0] + label_offset + text_width(name)
-  expect layout.tracks_right - layout.step_xs[1] < 100 and layout.width > layout.tracks_right
+  expect layout.tracks_right - layout.step_xs[1] == 120 and layout.width > layout.tracks_right
+}
+
+test "the page is wide enough for a long name in a note" {
+  name = "w".repeat(200)
+  svg = chart_of("pass a writes x\npass {name}\noutput x")
+  expect svg.contains("viewBox=\"0 0 {text_width("{name}.") + 2 * margin} ")
 }

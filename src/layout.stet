@@ -12,6 +12,7 @@ pub const crowding_height = 64
 pub const label_offset = 9
 
 const min_step_width = 58
+const roomy_step_width = 120
 const min_width = 820
 const heading_height = 104
 
@@ -39,8 +40,12 @@ fn slanted_reach(plan: Plan, step: Int) -> Int {
 fn step_edges(plan: Plan) -> List<Int> {
   ending_at = plan.bars.group_by(bar => bar.span.last)
   var edges: List<Int> = [tracks_left + 30]
+
+  // A short frame spreads out to use the page.
+  even_share = (min_width - margin - edges[0]) / plan.columns.size
+  step_width = even_share.clamp(min_step_width, roomy_step_width)
   for step in 0..plan.columns.size {
-    var next = edges[step] + min_step_width
+    var next = edges[step] + step_width
     if ending_at.get(step) is some(bars) {
       for bar in bars {
         label_end = edges[bar.span.first] + label_offset + text_width(wording.bar_label(plan, bar))

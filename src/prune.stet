@@ -15,6 +15,8 @@ fn needed_passes(frame: Frame) -> List<Bool> {
   }
 
   sources = graph_of(frame.passes.size + frame.buffers.size, edges)
+
+  // allow(slow-guard): it loops over the outputs, once for each frame.
   copy sources.reached(outputs)[..frame.passes.size]
 }
 
