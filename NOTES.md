@@ -21,3 +21,22 @@
 4. The marked moment is the most crowded one, and folded buffers count twice toward its total.
 5. A pass is removed if, and only if, it contributes nothing to an output.
 6. When the chart says that no order does better, none does.
+
+## Other rules
+- What a pass reads and what it writes are alive together, so they never share a track.
+- A buffer that a kept pass writes and nobody reads still counts while it's being written. An input
+  that no kept pass reads is removed.
+- Passes are removed before chains are compared, so a leftover debugging pass doesn't stop a fold.
+- A chain isn't folded if one eye reads or writes the other's buffer, if only one eye's buffer is an
+  input or an output, or if folding would change which pass draws over which.
+- A folded pair of buffers takes one track, drawn twice as thick. So there can be fewer tracks than
+  buffers alive.
+- Among equally crowded orders, the search prefers shorter lifetimes. The same description always
+  gives the same chart.
+- If several steps are equally the most crowded, all their counts are red, and the first is marked.
+- These are refused, even in passes that would be removed: passes that wait in a circle, a pass that
+  reads and writes one buffer or names it twice, two passes with one name, writing an input, and
+  reading a buffer that's neither written nor an input. So is a frame with no output, or with one
+  that no pass writes.
+- The first mistake is reported, with its line where it has one, and nothing is written. `--out`
+  can't name the description's own file.
