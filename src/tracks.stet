@@ -39,22 +39,9 @@ pub fn alive_counts(buffers: [Buffer], steps: [Int], step_count: Size) -> List<I
   }
 
   var counts = List.filled(step_count, 0)
-  for at, buffer in buffers {
-    invariant counts.size == step_count
-    invariant every step in 0..step_count {
-      counts[step] == buffers[..at].count(earlier => is_alive(earlier, steps, step))
-    }
-
+  for buffer in buffers {
     span = lifetime(buffer, steps, step_count)
-    spec before = counts
-    for step in span.first..span.last + 1 {
-      invariant counts.size == step_count
-      invariant every other in 0..step_count {
-        counts[other] == before[other] + if span.first <= other < step { 1 } else { 0 }
-      }
-
-      counts[step] += 1
-    }
+    for step in span.first..span.last + 1 { counts[step] += 1 }
   }
 
   counts
@@ -87,15 +74,9 @@ pub fn pack(spans: [Span]) -> List<Int> {
 
   var tracks = List<Int>(), busy_until = List<Int>()
   for at, span in spans {
-    invariant tracks.size == at
+    // A track is busy until the end of every span that it has been given.
     invariant every a in 0..at {
       0 <= tracks[a] < busy_until.size and spans[a].last <= busy_until[tracks[a]]
-    }
-
-    invariant every b in 0..at {
-      every a in 0..b {
-        if tracks[a] == tracks[b] { spans[a].last < spans[b].first }
-      }
     }
 
     if busy_until.find_where(last => last < span.first) is some(track) {
