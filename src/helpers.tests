@@ -23,7 +23,8 @@ fn spelling(edit rng: random.Rng, buffer: Str, is_eye_pass: Bool) -> List<Text> 
 
 // Has up to twice as many passes as `stages`. Most come in matching pairs, but there are also
 // shared passes, useless ones, buffers with several writers, and slips that make the eyes differ.
-pub fn random_frame(seed: Int, stages: Int) -> Frame {
+// `overdraw` is the chance that a pass draws over an earlier one.
+pub fn random_frame(seed: Int, stages: Int, overdraw: F64 = 0.3) -> Frame {
   var rng = random.new(seed), lines = List<Text>()
   var buffers: List<Text> = ["lens", "camera.*"], unread = List<Text>()
   for stage in 0..stages {
@@ -35,7 +36,7 @@ pub fn random_frame(seed: Int, stages: Int) -> Frame {
       unread.retain(other => other != buffer)
     }
 
-    if rng.chance(0.3) and rng.choice(unread) is some(buffer) {
+    if rng.chance(overdraw) and rng.choice(unread) is some(buffer) {
       draft.writes.extend(spelling(edit rng, buffer, is_eye_pass))
     }
 

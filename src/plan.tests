@@ -69,3 +69,28 @@ test "no buffer is overwritten on its track while it's needed" (seed: u32, shoul
     if bar.buffers.any(id => buffers[id].is_output) { expect held.get(bar.track) == bar }
   }
 }
+
+test "each pass and output gets the picture that it would with nothing removed" (
+  seed: u32,
+  should_fold: Bool,
+) {
+  described = random_frame(seed, 8, overdraw: each(0.3, 0.9))
+  plan = make(described, should_fold)
+  sequence = plan.columns.flat_map(passes => passes).map(pass => {
+    described.passes.find(plan.frame.passes[pass]) else panic("a pass that wasn't described")
+  })
+
+  // Plays the plan on each buffer, whose picture is the passes that have drawn into it so far.
+  for buffer in described.buffers {
+    var picture = List<Int>()
+    for pass in sequence {
+      if buffer.readers.has(pass) { expect picture == buffer.writers }
+      if buffer.writers.has(pass) {
+        expect picture == buffer.writers.filter(writer => writer < pass)
+        picture.push(pass)
+      }
+    }
+
+    if buffer.is_output { expect picture == buffer.writers }
+  }
+}

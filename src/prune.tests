@@ -16,18 +16,18 @@ test "a chain that leads nowhere goes, with the buffers that only it used" {
     == parse("input lens\npass scene reads lens writes color motion\noutput color")
 }
 
-test "every writer of a needed buffer stays, but not of an unread one" {
+test "every writer before a kept one stays, even of an unread buffer" {
   pruned = prune(parse("""
     pass clear writes stencil
     pass sky writes color
     pass world writes color stencil
     output color
     """))
-  expect pruned.frame.passes == ["sky", "world"]
+  expect pruned.frame.passes == ["clear", "sky", "world"]
 }
 
 test "keeps just the passes that lead to an output, with all their connections" (seed: u32) {
-  frame = random_frame(seed, 10)
+  frame = random_frame(seed, 10, overdraw: each(0.3, 0.9))
   all = connections(frame)
   var wanted = Set.of(frame.buffers.filter(buffer => buffer.is_output).map(buffer => buffer.name))
   var needed = Set<Text>()
@@ -35,6 +35,13 @@ test "keeps just the passes that lead to an output, with all their connections" 
     for (pass, access, buffer) in all {
       if access == "writes" and wanted.has(buffer) { needed.add(pass) }
       if access == "reads" and needed.has(pass) { wanted.add(buffer) }
+    }
+
+    for buffer in frame.buffers {
+      writers = buffer.writers.map(pass => frame.passes[pass])
+      for at, writer in writers {
+        if needed.has(writer) { needed.extend(writers[..at]) }
+      }
     }
   }
 

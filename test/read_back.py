@@ -3,6 +3,7 @@
 
 It reads only what a person would see: where the heads, bars, dots and numbers are.
 """
+import itertools
 import os
 import random
 import subprocess
@@ -15,16 +16,20 @@ def twin(name):
     return name[:-1] + {"L": "R", "R": "L"}[name[-1]] if name[-2:] in (".L", ".R") else name
 
 
-def random_frame(rng, stages, slip_rate):
+def random_frame(rng, stages, slip_rate, overdraw_rate=0):
     """Returns the passes, as a name for each (reads, writes), then the inputs and the outputs."""
     inputs = {"lens", "camera.L", "camera.R"}
     passes, buffers = {}, ["lens", "camera.L"]
+    depths = []  # Buffers that passes draw over, and never read.
     for stage in range(stages):
         recent = buffers[-6:] + buffers[:1]
         reads = set(rng.sample(recent, rng.randint(1, 3)))
         eye = rng.choice(["", ".L", ".L"])
         writes = {f"b<{stage}&{n}{eye}" for n in range(rng.randint(1, 2))}
         buffers += sorted(writes)
+        if overdraw_rate and rng.random() < overdraw_rate:
+            depths.append(f"depth{stage}")
+            writes.add(rng.choice(depths[-4:]) + eye)
         if not eye:
             passes[f"p{stage}"] = (reads | set(map(twin, reads)), writes)
             continue
@@ -59,7 +64,7 @@ def check(passes, inputs, outputs, options):
     for name, (reads, writes) in reversed(passes.items()):
         if writes & wanted:
             needed.add(name)
-            wanted |= reads
+            wanted |= reads | writes
     assert set(pass_x) == needed, "the wrong passes were removed"
 
     dots = {}
@@ -67,6 +72,13 @@ def check(passes, inputs, outputs, options):
         for kind, buffers in zip(("read", "write"), passes[name]):
             for buffer in buffers:
                 dots.setdefault(buffer, set()).add((kind, pass_x[name]))
+
+    last_write_x = {}
+    for name, (_, writes) in passes.items():
+        if name in needed:
+            for buffer in writes:
+                assert last_write_x.get(buffer, 0) < pass_x[name], "drawn in the wrong order"
+                last_write_x[buffer] = pass_x[name]
 
     pairs = [names(group) for group in groups("pass") if len(names(group)) == 2]
     for one, other in pairs:
@@ -103,12 +115,12 @@ def check(passes, inputs, outputs, options):
 
 
 folded = 0
-for seed in range(150):
-    frame = random_frame(random.Random(seed), 1 + seed % 25, slip_rate=0.1)
+for seed, overdraw_rate in itertools.product(range(150), (0, 0.9)):
+    frame = random_frame(random.Random(seed), 1 + seed % 25, 0.1, overdraw_rate)
     folded += check(*frame, [])
     assert check(*frame, ["--no-fold"]) == 0
 assert folded > 100, folded
 
 # Far larger than any real frame. The last is too large to search at all.
-for stages in (150, 1000, 6000):
-    check(*random_frame(random.Random(stages), stages, slip_rate=0.02), [])
+for stages, overdraw_rate in itertools.product((150, 1000, 6000), (0, 0.9)):
+    check(*random_frame(random.Random(stages), stages, 0.02, overdraw_rate), [])
