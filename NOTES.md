@@ -19,7 +19,8 @@
    pass uses it.
 3. Eye chains are folded only when their connections match exactly.
 4. The marked moment is the most crowded one, and folded buffers count twice toward its total.
-5. A pass is removed if, and only if, it contributes nothing to an output.
+5. A pass is kept exactly when it writes an output, or writes something that a kept pass reads or
+   later draws over.
 6. When the chart says that no order does better, none does.
 
 ## Other rules

@@ -34,12 +34,19 @@ wrong option or a file that it can't read or write.
   separate names, and `#` starts a comment.
 - Lines can come in any order, except among passes that use a buffer with several writers. Those
   draw over each other in the order listed, and a reader can't be listed between them.
+- A pass always relies on what it draws over. So when a kept pass writes a buffer, every pass listed
+  before it that writes that buffer is kept, even if nothing reads the buffer, as with a depth
+  prepass. So is whatever those passes read or draw over. If a buffer isn't an output and no kept
+  pass reads it, the writers after its last kept one are removed, or all of them if none is needed
+  for another reason.
 - A *chain* is the eye passes and eye buffers that are connected without going through anything
   shared. It's folded whole or not at all, and the chart says why one wasn't.
 
 ## How far to trust it
 
 **Proved**
+- A pass is chosen to be kept exactly when it writes an output, or writes something that a kept pass
+  reads or later draws over. Taking the others out of the frame is only tested.
 - Given when each pass runs, a buffer's lifetime is exactly from its first use to its last, or to
   the frame's edge for an input or an output.
 - The count at each step is the number of buffers alive then, with each eye's counted separately,
@@ -52,7 +59,7 @@ wrong option or a file that it can't read or write.
 - Swapping the folded eyes leaves every connection as it was.
 
 **Only tested,** mostly against slow, plain models on random frames
-- Reading the description, and removing just the passes that contribute nothing.
+- Reading the description, and refusing passes that wait in a circle.
 - That every matching chain is folded, and that passes that write one buffer keep their order.
 - That no more tracks are used than needed.
 - The order's quality. The chart says "No order of these steps needs fewer" only when the search has

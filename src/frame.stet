@@ -35,14 +35,33 @@ pub fn twin_of(name: Str) -> Text {
 
 pub fn Buffer.users(self) -> List<Int> { @writers + @readers }
 
-// Pairs of a pass and one that it has to follow. A reader only names a buffer's last writer, since
-// that follows the others.
+// Whether `pass` reads or draws over the buffer just as `writer` left it.
+pub spec fn Buffer.hands_over(self, writer: Int, pass: Int) -> Bool {
+  (@writers.last() == writer and @readers.has(pass))
+    or any at in 1..@writers.size { @writers[at - 1] == writer and @writers[at] == pass }
+}
+
+spec fn Buffer.has_handovers_in(self, pairs: [(Int, Int)]) -> Bool {
+  last_writer = @writers.last() else return true
+  (every reader in @readers { pairs.has((reader, last_writer)) })
+    and every at in 1..@writers.size { pairs.has((@writers[at], @writers[at - 1])) }
+}
+
+// Pairs of a pass and one that it needs, and so has to follow. A reader only names a buffer's last
+// writer, since that needs the others. Both removing and ordering go by these.
 pub fn Frame.dependencies(self) -> List<(Int, Int)> {
+  claim every buffer in @buffers { buffer.has_handovers_in(result) }
+  claim every pair in result {
+    any buffer in @buffers { buffer.hands_over(pair.1, pair.0) }
+  }
+
   var pairs = List<(Int, Int)>()
-  for buffer in @buffers {
+  for id, buffer in @buffers {
+    invariant every done in @buffers[..id] { done.has_handovers_in(pairs) }
+
     for at in 1..buffer.writers.size { pairs.push((buffer.writers[at], buffer.writers[at - 1])) }
     if buffer.writers.last() is some(writer) {
-      for reader in buffer.readers { pairs.push((reader, writer)) }
+      pairs.append(buffer.readers.map(reader => (reader, writer)))
     }
   }
 

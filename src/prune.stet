@@ -17,24 +17,43 @@ spec fn contributes(frame: Frame, pass: Int, is_kept: [Bool]) -> Bool {
   }
 }
 
-// A flag for each pass, which is set if it writes an output, or something that a needed pass reads.
+// A flag for each pass, which is set if an output depends on it.
 fn needed_passes(frame: Frame) -> List<Bool> {
   claim result.size == frame.passes.size
   claim every pass, is_needed in result { is_needed == contributes(frame, pass, result) }
 
-  // The graph's nodes are the passes and then the buffers, and each points to what it's made from.
-  var edges = List<(Int, Int)>(), outputs = List<Int>()
-  for id, buffer in frame.buffers {
-    node = frame.passes.size + id
-    for reader in buffer.readers { edges.push((reader, node)) }
-    for writer in buffer.writers { edges.push((node, writer)) }
-    if buffer.is_output { outputs.push(node) }
+  outputs = frame.buffers.filter(buffer => buffer.is_output)
+  finishers = outputs.filter_map(buffer => buffer.writers.last())
+  is_kept = reached(frame.passes.size, frame.dependencies(), finishers)
+  prove every buffer in frame.buffers {
+    every turn, writer in buffer.writers {
+      if is_used(buffer, turn, is_kept) { is_kept.get(writer) == true }
+    }
+  } by {
+    used_writers_are_kept(buffer, is_kept)
   }
 
-  sources = graph_of(frame.passes.size + frame.buffers.size, edges)
+  is_kept
+}
 
-  // allow(slow-guard): it loops over the outputs, once for each frame.
-  copy sources.reached(outputs)[..frame.passes.size]
+// A flag for each node, which is set if the edges lead to it from one of `starts`. It's what
+// `Graph.reached` gives, but that only claims its size.
+fn reached(node_count: Size, edges: [(Int, Int)], starts: [Int]) -> List<Bool> {
+  claim result.size == node_count
+  claim every start in starts { result.get(start) == true }
+  claim every edge in edges {
+    if result.get(edge.0) == true { result.get(edge.1) == true }
+  }
+
+  claim every node, is_reached in result {
+    if is_reached {
+      starts.has(node) or any edge in edges { edge.1 == node and result.get(edge.0) == true }
+    }
+  }
+
+  var marks = List.filled(node_count, false)
+  _ = graph_of(node_count, edges).mark_reached(edit marks, starts, (_, _) => true)
+  marks
 }
 
 // A buffer stays if any remaining pass uses it. Even one that nobody reads takes room while it's
@@ -63,4 +82,38 @@ pub fn prune(frame: Frame) -> Pruned {
   }
 
   Pruned { frame: kept, removed_passes, removed_buffers }
+}
+
+// Keeping just the writer that each use depends on directly keeps all those before it too.
+proof fn used_writers_are_kept(buffer: Buffer, is_kept: [Bool]) {
+  require every at in 1..buffer.writers.size {
+    if is_kept.get(buffer.writers[at]) == true { is_kept.get(buffer.writers[at - 1]) == true }
+  }
+
+  require if buffer.writers.last() is some(last) {
+    if buffer.is_output or any reader in buffer.readers { is_kept.get(reader) == true } {
+      is_kept.get(last) == true
+    }
+  }
+
+  claim every turn, writer in buffer.writers {
+    if is_used(buffer, turn, is_kept) { is_kept.get(writer) == true }
+  }
+
+  earlier_writers_are_kept(buffer.writers, is_kept, buffer.writers.size)
+}
+
+proof fn earlier_writers_are_kept(writers: [Int], is_kept: [Bool], count: Int) {
+  require 0 <= count <= writers.size
+  require every at in 1..writers.size {
+    if is_kept.get(writers[at]) == true { is_kept.get(writers[at - 1]) == true }
+  }
+
+  claim every later in 0..count {
+    every turn in 0..later {
+      if is_kept.get(writers[later]) == true { is_kept.get(writers[turn]) == true }
+    }
+  }
+
+  if count > 0 { earlier_writers_are_kept(writers, is_kept, count - 1) }
 }
