@@ -1,6 +1,10 @@
 # Notes
 
 ## Open questions about the spec
+- **May two eyes fold if both write one shared buffer?** With `warp.L writes panel` and then
+  `warp.R writes panel`, the right eye draws over the left, which says that it comes after. But
+  folded eyes run at once. We fold them, so long as no other pass writes the buffer between them.
+  The other reading would keep the whole chain apart whenever it ends in a side-by-side target.
 - **Does one mismatch unfold a whole chain?** We say yes, as the strict reading of "match exactly".
   A spectator view that reads only the left eye's picture therefore keeps that whole chain apart,
   and the chart says why. Folding just the part before the mismatch would be the other reading.
@@ -13,8 +17,8 @@
   may share a track.
 
 ## Rules that must always hold
-1. Every pass comes after the passes whose output it reads, and passes that draw into one buffer
-   keep their order.
+1. Every kept pass comes after the passes whose output it reads or draws over. A folded pair is one
+   pass here (see the open question).
 2. Two buffers share a track only if their lifetimes don't overlap, and a buffer is alive whenever a
    pass uses it.
 3. Eye chains are folded only when their connections match exactly.

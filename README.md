@@ -55,12 +55,13 @@ wrong option or a file that it can't read or write.
   own lifetime is only tested.
 
 **Checked on every run,** which stops rather than draw a wrong chart
-- Every pass that's kept comes after the passes whose output it reads.
+- Every pass that's kept comes after the passes whose output it reads or draws over. The exception
+  is the two eyes of one folded pass, which run at once even if both write a shared buffer.
 - Swapping the folded eyes leaves every connection as it was.
 
 **Only tested,** mostly against slow, plain models on random frames
 - Reading the description, and refusing passes that wait in a circle.
-- That every matching chain is folded, and that passes that write one buffer keep their order.
+- That every matching chain is folded.
 - That no more tracks are used than needed.
 - The order's quality. The chart says "No order of these steps needs fewer" only when the search has
   ruled out all the others, as it usually can for a few dozen passes. Otherwise it says that this is

@@ -1,6 +1,6 @@
 // Puts the stages together: removes, folds, orders and packs a frame, ready to be shown.
 import ./fold { Folding, Refusal }
-import ./frame { Buffer, Frame }
+import ./frame { Buffer, Frame, twin_of }
 import ./order
 import ./prune
 import ./tracks { Span, is_alive }
@@ -32,6 +32,10 @@ pub fn make(described: Frame, should_fold: Bool) -> Plan {
     }
   }
 
+  claim every buffer in result.frame.buffers {
+    is_drawn_in_order(buffer, result.frame.passes, result.steps)
+  }
+
   claim every step in 0..result.columns.size {
     result.alive[step] == result.frame.buffers.count(buffer => is_alive(buffer, result.steps, step))
   }
@@ -51,6 +55,10 @@ pub fn make(described: Frame, should_fold: Bool) -> Plan {
 
   if not frame.buffers.all(buffer => is_written_before_read(buffer, steps)) {
     panic("a pass was ordered before one whose output it reads")
+  }
+
+  if not frame.buffers.all(buffer => is_drawn_in_order(buffer, frame.passes, steps)) {
+    panic("a pass wasn't ordered after one that it draws over")
   }
 
   alive = tracks.alive_counts(frame.buffers, steps, columns.size)
@@ -76,6 +84,17 @@ fn is_written_before_read(buffer: Buffer, steps: [Int]) -> Bool {
   last_write = buffer.writers.map(pass => steps[pass]).max() else return true
   first_read = buffer.readers.map(pass => steps[pass]).min() else return true
   last_write < first_read
+}
+
+// Whether each writer runs after the one listed before it. A pass's two eyes may run at once.
+fn is_drawn_in_order(buffer: Buffer, names: [Text], steps: [Int]) -> Bool {
+  for at in 1..buffer.writers.size {
+    (under, over) = (buffer.writers[at - 1], buffer.writers[at])
+    are_folded = steps[under] == steps[over] and names[over] == twin_of(names[under])
+    if not (steps[under] < steps[over] or are_folded) { return false }
+  }
+
+  true
 }
 
 // Each folded pair, and each of the others by itself.

@@ -29,6 +29,13 @@ test "without folding, one eye is finished before the other begins" {
   expect plan.alive == [1, 2, 2, 3, 3] and plan.crowded_step == 3
 }
 
+test "the run-time check only lets a pass's two eyes draw into a buffer at once" {
+  frame = parse("pass clear writes x\npass a.L writes x\npass a.R writes x\noutput x")
+  buffer = frame.buffers[0]
+  expect make(frame, true).steps == [0, 1, 1] and make(frame, false).steps == [0, 1, 2]
+  expect not is_drawn_in_order(buffer, frame.passes, each([1, 0, 0], [0, 0, 1], [0, 2, 1]))
+}
+
 test "each pass runs once, and writers keep their order" (seed: u32, should_fold: Bool) {
   plan = make(random_frame(seed, 8), should_fold)
   expect plan.columns.flat_map(passes => passes).sorted()
