@@ -5,16 +5,6 @@
   `warp.R writes panel`, the right eye draws over the left, which says that it comes after. But
   folded eyes run at once. We fold them, so long as no other pass writes the buffer between them.
   The other reading would keep the whole chain apart whenever it ends in a side-by-side target.
-- **Does one mismatch unfold a whole chain?** We say yes, as the strict reading of "match exactly".
-  A spectator view that reads only the left eye's picture therefore keeps that whole chain apart,
-  and the chart says why. Folding just the part before the mismatch would be the other reading.
-- **Do the two eyes of a folded pass run at once?** We say yes, as in multiview rendering, so both
-  eyes' buffers are alive together. That can be more crowded than drawing one eye after the other.
-  Matching chains are folded all the same, and `--no-fold` shows the other way.
-- **May several passes write one buffer?** We say yes: they draw over each other in the order that
-  they're listed, and every reader sees the finished picture.
-- **Do buffers have sizes?** We say no. The spec counts buffers, so each counts as one, and any two
-  may share a track.
 
 ## Rules that must always hold
 1. Every kept pass comes after the passes whose output it reads or draws over. A folded pair is one
@@ -28,6 +18,11 @@
 6. When the chart says that no order does better, none does.
 
 ## Other rules
+- One mismatch unfolds a whole chain, even a spectator view that reads only one eye's picture.
+- Folded eyes run at once, so both eyes' buffers are alive together. Matching chains are folded even
+  if that raises the peak.
+- Several passes may write a buffer, in listed order, and every reader sees the finished picture.
+- Each buffer counts as one. Buffers have no sizes, so any two may share a track.
 - What a pass reads and what it writes are alive together, so they never share a track.
 - A buffer that a kept pass writes and nobody reads still counts while it's being written. An input
   that no kept pass reads is removed.
