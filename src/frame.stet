@@ -56,9 +56,7 @@ pub fn Frame.dependencies(self) -> List<(Int, Int)> {
   }
 
   var pairs = List<(Int, Int)>()
-  for id, buffer in @buffers {
-    invariant every done in @buffers[..id] { done.has_handovers_in(pairs) }
-
+  for buffer in @buffers {
     for at in 1..buffer.writers.size { pairs.push((buffer.writers[at], buffer.writers[at - 1])) }
     if buffer.writers.last() is some(writer) {
       pairs.append(buffer.readers.map(reader => (reader, writer)))

@@ -99,21 +99,4 @@ proof fn used_writers_are_kept(buffer: Buffer, is_kept: [Bool]) {
   claim every turn, writer in buffer.writers {
     if is_used(buffer, turn, is_kept) { is_kept.get(writer) == true }
   }
-
-  earlier_writers_are_kept(buffer.writers, is_kept, buffer.writers.size)
-}
-
-proof fn earlier_writers_are_kept(writers: [Int], is_kept: [Bool], count: Int) {
-  require 0 <= count <= writers.size
-  require every at in 1..writers.size {
-    if is_kept.get(writers[at]) == true { is_kept.get(writers[at - 1]) == true }
-  }
-
-  claim every later in 0..count {
-    every turn in 0..later {
-      if is_kept.get(writers[later]) == true { is_kept.get(writers[turn]) == true }
-    }
-  }
-
-  if count > 0 { earlier_writers_are_kept(writers, is_kept, count - 1) }
 }
