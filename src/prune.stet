@@ -52,6 +52,8 @@ fn reached(node_count: Size, edges: [(Int, Int)], starts: [Int]) -> List<Bool> {
   }
 
   var marks = List.filled(node_count, false)
+
+  // allow(slow-guard): it loops over the starts, once for each frame.
   _ = graph_of(node_count, edges).mark_reached(edit marks, starts, (_, _) => true)
   marks
 }
