@@ -12,7 +12,7 @@ pub data Choice { order: Order, is_fewest: Bool }
 
 // Roughly how many values one search may look at. It's counted and not timed, so that a frame
 // always gets the same chart.
-const default_effort = 60_000_000
+pub const default_effort = 60_000_000
 
 // Finding the best order is NP-hard. This bisects on the peak, with searches that are complete for
 // most real frames and get narrower as frames grow. The very largest keep the first guess.

@@ -25,7 +25,7 @@ pub fn Plan.peak(self) -> Int { @alive[@crowded_step] }
 
 pub fn Plan.track_count(self) -> Int { Set.of(@bars.map(bar => bar.track)).size }
 
-pub fn make(described: Frame, should_fold: Bool) -> Plan {
+pub fn make(described: Frame, should_fold: Bool, effort: Int = order.default_effort) -> Plan {
   claim every buffer in result.frame.buffers {
     every writer in buffer.writers {
       every reader in buffer.readers { result.steps[writer] < result.steps[reader] }
@@ -46,7 +46,7 @@ pub fn make(described: Frame, should_fold: Bool) -> Plan {
   frame = pruned.frame
   folding = if should_fold { fold.fold(frame) } else { fold.fold_nothing(frame) }
   groups = groups_of(folding.pass_partners)
-  chosen = order.choose(merge_passes(frame, groups))
+  chosen = order.choose(merge_passes(frame, groups), effort)
   var steps = List.filled(frame.passes.size, 0), columns = List.filled(groups.size, List<Int>())
   for group, passes in groups {
     columns[chosen.order.steps[group]] = passes

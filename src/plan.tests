@@ -1,5 +1,6 @@
 import ./helpers { random_frame }
 import ./parse { parse }
+import ./wording
 
 const stereo = """
   pass warp reads ldr.L ldr.R writes panel
@@ -100,4 +101,110 @@ test "each pass and output gets the picture that it would with nothing removed" 
 
     if buffer.is_output { expect picture == buffer.writers }
   }
+}
+
+// A set of steps, with a bit for each.
+fn bits_of(ids: [Int]) -> u64 {
+  var bits = u64(0)
+  for id in ids { bits |= u64(1) << id }
+  bits
+}
+
+// For each step, the others that have a pass whose output it reads or draws over.
+fn Plan.earlier_steps(self) -> List<u64> {
+  var earlier = List.filled(@columns.size, u64(0))
+  for buffer in @frame.buffers {
+    for turn, writer in buffer.writers {
+      for pass in buffer.writers[turn + 1..] + buffer.readers {
+        if @steps[pass] != @steps[writer] { earlier[@steps[pass]] |= bits_of([@steps[writer]]) }
+      }
+    }
+  }
+
+  earlier
+}
+
+// Whether any order of the plan's steps keeps fewer than `limit` buffers alive. It follows every
+// set of steps that can run first, and counts each eye's buffers from their own passes.
+fn Plan.can_stay_under(self, limit: Int) -> Bool {
+  earlier = @earlier_steps()
+  uses = @frame.buffers.map(buffer => bits_of(buffer.users().map(pass => @steps[pass])))
+  var beginnings = Set.of([u64(0)])
+  for _ in @columns {
+    var longer = Set<u64>()
+    for done in beginnings {
+      for step, needed in earlier {
+        begun = done | (u64(1) << step)
+        if begun == done or (needed & ~done) != 0 { continue }
+        var alive = 0
+        for id, buffer in @frame.buffers {
+          has_begun = buffer.is_input or (uses[id] & begun) != 0
+          if has_begun and (buffer.is_output or (uses[id] & ~done) != 0) { alive += 1 }
+        }
+
+        if alive < limit { longer.add(begun) }
+      }
+    }
+
+    beginnings = longer
+  }
+
+  not beginnings.is_empty()
+}
+
+fn Plan.says_fewest(self) -> Bool { wording.crowding(self).contains("No order") }
+
+test "the order is chosen with a folded pair counting twice" {
+  // The pass with more scratch buffers should go first. The eyes have four, but on two tracks.
+  plan = make(
+    parse("""
+      pass hud writes ui scratch1 scratch2 scratch3
+      pass world.L writes color.L depth.L stencil.L
+      pass world.R writes color.R depth.R stencil.R
+      pass blend reads ui color.L color.R writes panel
+      output panel
+      """),
+    true,
+  )
+  expect plan.sequence() == ["world.L+world.R", "hud", "blend"]
+  expect plan.peak() == 6 and plan.says_fewest()
+}
+
+test "a frame gets the best of all the orders of its steps, folded or not" {
+  set_time_limit(120s)
+  should_fold = each(true, false)
+  var improved_count = 0, folded_count = 0
+  for seed in 0..200 {
+    described = random_frame(seed, 5 + seed % 10, overdraw: if seed % 3 == 0 { 0.9 } else { 0.3 })
+    plan = make(described, should_fold)
+    expect plan.says_fewest() and not plan.can_stay_under(plan.peak())
+    expect plan.can_stay_under(plan.peak() + 1)  // Or the model could just be ruling out too much.
+    if plan.peak() < make(described, should_fold, effort: 0).peak() {
+      improved_count += 1
+      if plan.columns.any(passes => passes.size == 2) { folded_count += 1 }
+    }
+  }
+
+  expect improved_count > 50
+  expect if should_fold { folded_count > 30 } else { folded_count == 0 }
+}
+
+test "after a narrow search, a folded plan only says that it's the best if it is" {
+  set_time_limit(120s)
+  var missed_count = 0, certain_count = 0
+  for seed in 0..200 {
+    described = random_frame(seed, 10)
+    for effort in [0, 1000, 3000, 10_000] {
+      plan = make(described, true, effort)
+      if plan.columns.all(passes => passes.size == 1) { continue }
+      if plan.can_stay_under(plan.peak()) {
+        expect not plan.says_fewest()
+        missed_count += 1
+      } else if plan.says_fewest() {
+        certain_count += 1
+      }
+    }
+  }
+
+  expect missed_count > 50 and certain_count > 50
 }

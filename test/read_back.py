@@ -48,6 +48,26 @@ def describe(passes, inputs, outputs):
     return "\n".join(lines)
 
 
+def can_stay_under(limit, dots, draws, inputs, outputs):
+    """Whether any order of the chart's columns keeps fewer than `limit` buffers alive."""
+    uses = {buffer: {x for _, x in marks} for buffer, marks in dots.items()}
+    earlier = {x: set() for xs in uses.values() for x in xs}
+    for buffer, marks in dots.items():
+        for turn, writer in enumerate(draws.get(buffer, [])):
+            for x in draws[buffer][turn + 1:] + [x for kind, x in marks if kind == "read"]:
+                earlier[x].add(writer)
+
+    def alive(done, x):
+        return sum((buffer in inputs or x in xs or not xs.isdisjoint(done))
+                   and (buffer in outputs or not xs <= done) for buffer, xs in uses.items())
+
+    beginnings = {frozenset()}
+    for _ in earlier:
+        beginnings = {done | {x} for done in beginnings for x in earlier
+                      if x not in done and earlier[x] <= done and alive(done, x) < limit}
+    return bool(beginnings)
+
+
 def check(passes, inputs, outputs, options):
     """Returns how many folded passes the chart has."""
     run = subprocess.run(
@@ -73,12 +93,12 @@ def check(passes, inputs, outputs, options):
             for buffer in buffers:
                 dots.setdefault(buffer, set()).add((kind, pass_x[name]))
 
-    last_write_x = {}
+    draws = {}  # The columns that write each buffer, in the order described.
     for name, (_, writes) in passes.items():
         if name in needed:
             for buffer in writes:
-                assert last_write_x.get(buffer, 0) < pass_x[name], "drawn in the wrong order"
-                last_write_x[buffer] = pass_x[name]
+                assert draws.get(buffer, [0])[-1] < pass_x[name], "drawn in the wrong order"
+                draws.setdefault(buffer, []).append(pass_x[name])
 
     pairs = [names(group) for group in groups("pass") if len(names(group)) == 2]
     for one, other in pairs:
@@ -111,6 +131,13 @@ def check(passes, inputs, outputs, options):
     assert {int(number.get("x")): int(number.text) for number in numbers} == alive
     mark = chart.find(f"{SVG}rect[@class='crowded']")
     assert int(mark.get("x")) + int(mark.get("width")) // 2 == max(columns, key=alive.get)
+
+    peak, heading = max(alive.values()), chart.find(f"{SVG}text[@class='alarm']").text
+    assert heading.startswith(f"Most crowded: {peak} buffer")
+    if len(columns) <= 50:
+        assert heading.endswith("No order of these steps needs fewer.")
+        assert not can_stay_under(peak, dots, draws, inputs, outputs), "another order needs fewer"
+        assert can_stay_under(peak + 1, dots, draws, inputs, outputs)
     return len(pairs)
 
 
