@@ -4,6 +4,7 @@
 // shared, together with their twins. It's folded whole or not at all.
 import graph
 import ./frame { Frame, eye_of, stem_of, twin_of }
+import ./symmetry { is_symmetric, matches_exactly }
 
 // A chain that stays apart: the stems of its passes, and the first difference between its eyes.
 pub data Refusal { passes: List<Text>, reason: Text }
@@ -26,6 +27,8 @@ data Connection { pass: Int, access: Access, buffer: Int }
 data Mismatch { node: Int, reason: Text }
 
 pub fn fold_nothing(frame: Frame) -> Folding {
+  claim matches_exactly(frame, result)
+
   Folding {
     pass_partners: List.filled_by(frame.passes.size, pass => pass),
     buffer_partners: List.filled_by(frame.buffers.size, buffer => buffer),
@@ -33,7 +36,7 @@ pub fn fold_nothing(frame: Frame) -> Folding {
 }
 
 pub fn fold(frame: Frame) -> Folding {
-  claim is_symmetric(frame, result)
+  claim matches_exactly(frame, result)
 
   nodes = nodes_of(frame)
   connections = connections_of(frame)
@@ -68,20 +71,6 @@ pub fn fold(frame: Frame) -> Folding {
   folding.refusals = refusals.values()
   if not is_symmetric(frame, folding) { panic("folded chains that don't match") }
   folding
-}
-
-// Whether swapping everything with its partner leaves each connection, input and output as it was.
-// This shares nothing with the search for mismatches, so that it can catch a slip there.
-pub fn is_symmetric(frame: Frame, folding: Folding) -> Bool {
-  for id, buffer in frame.buffers {
-    partner = frame.buffers[folding.buffer_partners[id]]
-    readers = buffer.readers.map(pass => folding.pass_partners[pass]).sorted()
-    writers = buffer.writers.map(pass => folding.pass_partners[pass]).sorted()
-    if readers != partner.readers or writers != partner.writers { return false }
-    if buffer.is_input != partner.is_input or buffer.is_output != partner.is_output { return false }
-  }
-
-  true
 }
 
 fn nodes_of(frame: Frame) -> List<Node> {

@@ -24,8 +24,17 @@ pub fn stem_of(name: Str) -> Str {
   name.strip_suffix(".L") else name.strip_suffix(".R") else name
 }
 
+// Whether one name ends in `.L`, the other ends in `.R`, and they're otherwise the same.
+pub spec fn are_twins(a: [u8], b: [u8]) -> Bool {
+  if a.size < 2 { return false }
+  stem = a[..a.size - 2]
+  (a == stem + ".L" and b == stem + ".R") or (a == stem + ".R" and b == stem + ".L")
+}
+
 // The same name for the other eye. A shared name is its own twin.
 pub fn twin_of(name: Str) -> Text {
+  claim if eye_of(name) is none { result == name } else { are_twins(name, result) }
+
   match eye_of(name) {
     some(:left) => "{stem_of(name)}.R"
     some(:right) => "{stem_of(name)}.L"
