@@ -1,4 +1,4 @@
-import ./helpers { connections, random_frame }
+import ./helpers { connections, random_frame, scrambled_frame }
 import ./parse { parse }
 import ./prune { prune }
 
@@ -92,6 +92,24 @@ fn other_eye(name: Str) -> Text {
 
 fn is_eye(name: Str) -> Bool { other_eye(name) != name }
 
+// Whether swapping a chain's eyes leaves each of two passes that draw into a buffer on the same
+// side of the other. That isn't asked of twins, which will run at once.
+fn keeps_layers(frame: Frame, chain: Set<Text>) -> Bool {
+  var layers = Set<List<Text>>()
+  for buffer in frame.buffers {
+    writers = buffer.writers.map(pass => frame.passes[pass])
+    for turn, under in writers {
+      for over in writers[turn + 1..] {
+        if over != other_eye(under) { layers.add([buffer.name, under, over]) }
+      }
+    }
+  }
+
+  layers.all(names => {
+    layers.has(names.map(name => if chain.has(name) { other_eye(name) } else { name }))
+  })
+}
+
 // Works on names alone, and relies on the random frames' passes and buffers having different ones.
 fn should_fold(frame: Frame, name: Str) -> Bool {
   all = connections(frame)
@@ -116,6 +134,7 @@ fn should_fold(frame: Frame, name: Str) -> Bool {
 
   outputs = frame.buffers.filter(buffer => buffer.is_output).map(buffer => buffer.name)
   outputs.all(output => not chain.has(output) or outputs.has(other_eye(output)))
+    and keeps_layers(frame, chain)
 }
 
 test "folds exactly the chains whose connections match" {
@@ -130,4 +149,22 @@ test "folds exactly the chains whose connections match" {
   }
 
   expect folded_count > 500 and refused_count > 500
+}
+
+test "folds exactly the chains that match, whatever order their lines are in" {
+  set_time_limit(120s)
+  var folded_count = 0, reasons = List<Text>()
+  for seed in 0..600 {
+    frame = prune(scrambled_frame(seed, 5)).frame
+    names = (frame.passes + frame.buffers.map(buffer => buffer.name)).filter(name => is_eye(name))
+    expected = names.filter(name => should_fold(frame, name))
+    expect folded_names(frame) == expected
+    folded_count += expected.size
+    reasons.append(fold(frame).refusals.map(refusal => refusal.reason))
+  }
+
+  expect folded_count > 500
+  for words in ["different orders", "between", "no matching"] {
+    expect reasons.count(reason => reason.contains(words)) > 5
+  }
 }

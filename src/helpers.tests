@@ -25,7 +25,30 @@ fn spelling(edit rng: random.Rng, buffer: Str, is_eye_pass: Bool) -> List<Text> 
 // shared passes, useless ones, buffers with several writers, and slips that make the eyes differ.
 // `overdraw` is the chance that a pass draws over an earlier one.
 pub fn random_frame(seed: Int, stages: Int, overdraw: F64 = 0.3) -> Frame {
-  var rng = random.new(seed), lines = List<Text>()
+  parse(random_lines(seed, stages, overdraw).join(""))
+}
+
+// A random frame whose lines are out of order. So passes are listed before those that they need,
+// the right eye may come first, and the eyes may draw in different orders. A few lose their twins.
+pub fn scrambled_frame(seed: Int, stages: Int) -> Frame {
+  var rng = random.new(seed), lines = random_lines(seed, stages, 0.9)
+  for edit line in lines {
+    if rng.below(25) == 0 { line = line.replace("pass p", "pass q") }
+  }
+
+  for _ in 0..stages {
+    (a, b) = (rng.below(lines.size), rng.below(lines.size))
+    lines.swap(a, b)
+
+    // The swap is taken back if it makes a circle, or puts a reader between two writers.
+    _ = parse(lines.join("")) catch _ { lines.swap(a, b) }
+  }
+
+  parse(lines.join(""))
+}
+
+fn random_lines(seed: Int, stages: Int, overdraw: F64) -> List<Text> {
+  var rng = random.new(seed), lines: List<Text> = ["input lens camera.L camera.R\n"]
   var buffers: List<Text> = ["lens", "camera.*"], unread = List<Text>()
   for stage in 0..stages {
     is_eye_pass = rng.chance(0.6)
@@ -66,7 +89,7 @@ pub fn random_frame(seed: Int, stages: Int, overdraw: F64 = 0.3) -> Frame {
     }
   }
 
-  parse("input lens camera.L camera.R\n" + lines.join(""))
+  lines
 }
 
 // Every connection in the frame, as a pass's name, "reads" or "writes", and a buffer's name.

@@ -1,4 +1,4 @@
-import ./helpers { random_frame }
+import ./helpers { random_frame, scrambled_frame }
 import ./parse { parse }
 import ./wording
 
@@ -82,7 +82,12 @@ test "each pass and output gets the picture that it would with nothing removed" 
   seed: u32,
   should_fold: Bool,
 ) {
-  described = random_frame(seed, 8, overdraw: each(0.3, 0.9))
+  described = match each(0..3) {
+    0 => random_frame(seed, 8)
+    1 => random_frame(seed, 8, overdraw: 0.9)
+    else => scrambled_frame(seed, 8)
+  }
+
   plan = make(described, should_fold)
   sequence = plan.columns.flat_map(passes => passes).map(pass => {
     described.passes.find(plan.frame.passes[pass]) else panic("a pass that wasn't described")
@@ -174,8 +179,9 @@ test "a frame gets the best of all the orders of its steps, folded or not" {
   set_time_limit(120s)
   should_fold = each(true, false)
   var improved_count = 0, folded_count = 0
-  for seed in 0..200 {
-    described = random_frame(seed, 5 + seed % 10, overdraw: if seed % 3 == 0 { 0.9 } else { 0.3 })
+  for seed in 0..300 {
+    stages = 5 + seed % 10
+    described = if seed < 200 { random_frame(seed, stages) } else { scrambled_frame(seed, stages) }
     plan = make(described, should_fold)
     expect plan.says_fewest() and not plan.can_stay_under(plan.peak())
     expect plan.can_stay_under(plan.peak() + 1)  // Or the model could just be ruling out too much.
