@@ -28,6 +28,7 @@ data Mismatch { node: Int, reason: Text }
 
 pub fn fold_nothing(frame: Frame) -> Folding {
   claim matches_exactly(frame, result)
+  claim every pass, partner in result.pass_partners { partner == pass }
 
   Folding {
     pass_partners: List.filled_by(frame.passes.size, pass => pass),

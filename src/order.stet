@@ -3,9 +3,14 @@ import ./frame { Frame, graph_of }
 import ./search { Search }
 import ./tracks
 
-// `steps` has each pass's place in the order, and `peak` is the most buffers that are alive at
-// once.
-pub data Order { steps: List<Int>, peak: Int }
+pub type Order {
+  pub readonly sequence: List<Int>,  // The pass at each step.
+  pub readonly steps: List<Int>,     // The step of each pass.
+  pub readonly peak: Int,            // The most buffers that are alive at once.
+}
+  // Each pass runs once, and has its step to itself.
+  claim every step, pass in @sequence { @steps.get(pass) == step }
+  claim every pass, step in @steps { @sequence.get(step) == pass }
 
 // `is_fewest` is set only if no order has a lower peak.
 pub data Choice { order: Order, is_fewest: Bool }
@@ -17,6 +22,8 @@ pub const default_effort = 60_000_000
 // Finding the best order is NP-hard. This bisects on the peak, with searches that are complete for
 // most real frames and get narrower as frames grow. The very largest keep the first guess.
 pub fn choose(frame: Frame, effort: Int = default_effort) -> Choice {
+  claim result.order.steps.size == frame.passes.size
+
   var best = first_guess(frame)
   search = Search(frame, best.steps)
   frame_size = frame.passes.size + frame.buffers.sum(buffer => buffer.users().size)
@@ -45,10 +52,15 @@ pub fn choose(frame: Frame, effort: Int = default_effort) -> Choice {
 }
 
 fn order_of(frame: Frame, sequence: [Int]) -> Order {
-  var steps = List.filled(sequence.size, 0)
-  for step, pass in sequence { steps[pass] = step }
+  var steps = List.filled(frame.passes.size, -1)
+  for step, pass in sequence {
+    if steps[pass] >= 0 { panic("a pass was ordered twice") }
+    steps[pass] = step
+  }
+
+  if steps.has(-1) { panic("a pass was left out of the order") }
   counts = tracks.alive_counts(frame.buffers, steps, steps.size)
-  Order { steps, peak: counts[tracks.most_crowded(counts)] }
+  Order { sequence, steps, peak: counts[tracks.most_crowded(counts)] }
 }
 
 // The better of two quick orders: the one in the description, and one that runs each pass only when

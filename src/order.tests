@@ -51,7 +51,8 @@ test "the hungrier branch goes first" {
     output panel
     """)
   expect first_guess(frame).peak == 5
-  expect choose(frame) == Choice { order: Order { steps: [2, 0, 1, 3], peak: 4 }, is_fewest: true }
+  order = Order { sequence: [1, 2, 0, 3], steps: [2, 0, 1, 3], peak: 4 }
+  expect choose(frame) == Choice { order, is_fewest: true }
 }
 
 test "passes keep their listed order where it makes no difference" {

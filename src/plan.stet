@@ -1,8 +1,10 @@
 // Puts the stages together: removes, folds, orders and packs a frame, ready to be shown.
-import ./fold { Folding, Refusal }
-import ./frame { Buffer, Frame, twin_of }
+import ./fold { Folding }
+import ./frame { Buffer, Frame, are_twins, eye_of, twin_of }
+import ./groups { groups_of, is_grouped, positions_in }
 import ./order
 import ./prune
+import ./symmetry { are_paired, matches_exactly }
 import ./tracks { Span, is_alive }
 
 // One buffer, or a folded pair, on its track.
@@ -10,7 +12,8 @@ pub data Bar { buffers: List<Int>, span: Span, track: Int }
 
 pub data Plan {
   frame: Frame,  // What's left of the frame. Passes and buffers are numbered as in this.
-  steps: List<Int>,  // The step of each pass.
+  folding: Folding,
+  steps: List<Int>,          // The step of each pass.
   columns: List<List<Int>>,  // The pass, or the folded pair, at each step.
   bars: List<Bar>,
   alive: List<Int>,  // How many buffers are alive at each step.
@@ -18,12 +21,38 @@ pub data Plan {
   is_fewest: Bool,  // Whether it's certain that no order of these columns is less crowded.
   removed_passes: List<Text>,
   removed_buffers: List<Text>,
-  refusals: List<Refusal>,
 }
 
 pub fn Plan.peak(self) -> Int { @alive[@crowded_step] }
 
 pub fn Plan.track_count(self) -> Int { Set.of(@bars.map(bar => bar.track)).size }
+
+// Whether each pass is in one column, which is at its step and has no other pass but its partner.
+spec fn has_own_steps(plan: Plan) -> Bool {
+  is_grouped(plan.columns, plan.folding.pass_partners)
+    and plan.steps.size == plan.frame.passes.size
+    and every step, column in plan.columns {
+      every pass in column { plan.steps.get(pass) == step }
+    }
+}
+
+// Whether `b` is the twin of `a`, and uses the same shared buffers and the twins of the others.
+spec fn does_the_same(frame: Frame, a: Int, b: Int) -> Bool {
+  (some(a_name), some(b_name)) = (frame.passes.get(a), frame.passes.get(b)) else return false
+  are_twins(a_name, b_name) and every buffer in frame.buffers {
+    if buffer.readers.has(a) or buffer.writers.has(a) {
+      any other in frame.buffers {
+        (if eye_of(buffer.name) is none {
+          other.name == buffer.name
+        } else {
+          are_twins(buffer.name, other.name)
+        })
+          and (other.readers.has(b) or not buffer.readers.has(a))
+          and (other.writers.has(b) or not buffer.writers.has(a))
+      }
+    }
+  }
+}
 
 pub fn make(described: Frame, should_fold: Bool, effort: Int = order.default_effort) -> Plan {
   claim every buffer in result.frame.buffers {
@@ -36,6 +65,19 @@ pub fn make(described: Frame, should_fold: Bool, effort: Int = order.default_eff
     is_drawn_in_order(buffer, result.frame.passes, result.steps)
   }
 
+  // Passes share a step exactly when they're partners, in chains that match.
+  claim matches_exactly(result.frame, result.folding)
+  claim has_own_steps(result)
+  claim if not should_fold { result.steps.all_distinct(step => step) }
+
+  // The same from the renderer's side: whatever runs along with a pass does its work for the other
+  // eye.
+  claim every a, step in result.steps {
+    every b in 0..result.steps.size {
+      if a != b and result.steps[b] == step { does_the_same(result.frame, a, b) }
+    }
+  }
+
   claim every step in 0..result.columns.size {
     result.alive[step] == result.frame.buffers.count(buffer => is_alive(buffer, result.steps, step))
   }
@@ -45,13 +87,11 @@ pub fn make(described: Frame, should_fold: Bool, effort: Int = order.default_eff
   pruned = prune.prune(described)
   frame = pruned.frame
   folding = if should_fold { fold.fold(frame) } else { fold.fold_nothing(frame) }
-  groups = groups_of(folding.pass_partners)
-  chosen = order.choose(merge_passes(frame, groups), effort)
-  var steps = List.filled(frame.passes.size, 0), columns = List.filled(groups.size, List<Int>())
-  for group, passes in groups {
-    columns[chosen.order.steps[group]] = passes
-    for pass in passes { steps[pass] = chosen.order.steps[group] }
-  }
+  partners = folding.pass_partners
+  groups = groups_of(partners)
+  chosen = order.choose(merge_passes(frame, groups, positions_in(groups, partners)), effort)
+  columns = chosen.order.sequence.map(group => groups[group])
+  steps = positions_in(columns, partners)
 
   if not frame.buffers.all(buffer => is_written_before_read(buffer, steps)) {
     panic("a pass was ordered before one whose output it reads")
@@ -67,12 +107,12 @@ pub fn make(described: Frame, should_fold: Bool, effort: Int = order.default_eff
     crowded_step: tracks.most_crowded(alive),
     is_fewest: chosen.is_fewest,
     frame,
+    folding,
     steps,
     columns,
     alive,
     removed_passes: pruned.removed_passes,
     removed_buffers: pruned.removed_buffers,
-    refusals: folding.refusals,
   }
 }
 
@@ -97,24 +137,9 @@ fn is_drawn_in_order(buffer: Buffer, names: [Text], steps: [Int]) -> Bool {
   true
 }
 
-// Each folded pair, and each of the others by itself.
-fn groups_of(partners: [Int]) -> List<List<Int>> {
-  var groups = List<List<Int>>()
-  for id, partner in partners {
-    if id == partner { groups.push([id]) } else if id < partner { groups.push([id, partner]) }
-  }
-
-  groups
-}
-
 // The frame with one pass for each group. It keeps both eyes' buffers, so that the order is chosen
 // with folded buffers counting twice.
-fn merge_passes(frame: Frame, groups: [List<Int>]) -> Frame {
-  var group_of = List.filled(frame.passes.size, 0)
-  for group, passes in groups {
-    for pass in passes { group_of[pass] = group }
-  }
-
+fn merge_passes(frame: Frame, groups: [List<Int>], group_of: [Int]) -> Frame {
   Frame {
     passes: groups.map(passes => frame.passes[passes[0]]),
     buffers: frame.buffers.map(buffer => Buffer {
@@ -127,6 +152,8 @@ fn merge_passes(frame: Frame, groups: [List<Int>]) -> Frame {
 
 // Folded buffers are used at the same steps, so either one's lifetime stands for both.
 fn pack_bars(frame: Frame, folding: Folding, steps: [Int], step_count: Size) -> List<Bar> {
+  proved require matches_exactly(frame, folding)
+
   var bars = groups_of(folding.buffer_partners).map(buffers => {
     Bar { buffers, span: tracks.lifetime(frame.buffers[buffers[0]], steps, step_count), track: 0 }
   })

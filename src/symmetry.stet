@@ -7,11 +7,15 @@ import ./frame { Buffer, Frame, are_twins, eye_of, twin_of }
 
 pub spec fn partner_of(partners: [Int], id: Int) -> Int { partners.get(id) else id }
 
-// Whether everything is either by itself, or paired both ways with its twin for the other eye.
+pub spec fn are_paired(partners: [Int]) -> Bool {
+  every id, partner in partners { partners.get(partner) == id }
+}
+
+// Whether everything is either by itself, or paired with its twin for the other eye.
 pub spec fn pairs_twins(names: [Text], partners: [Int]) -> Bool {
-  partners.size == names.size and every id, partner in partners {
-    partners.get(partner) == id and (partner == id or are_twins(names[id], names[partner]))
-  }
+  partners.size == names.size
+    and are_paired(partners)
+    and every id, partner in partners { partner == id or are_twins(names[id], names[partner]) }
 }
 
 // Whether the partner of each pass that reads `buffer` reads `other`, and likewise for writing.

@@ -49,7 +49,7 @@ pub fn notes(plan: Plan) -> List<Text> {
     lines.push("Removed buffers: {plan.removed_buffers.join(", ")}.")
   }
 
-  for refusal in plan.refusals {
+  for refusal in plan.folding.refusals {
     chain = if refusal.passes.is_empty() { "" } else { " ({refusal.passes.join(", ")})" }
     lines.push("Not folded{chain}: {refusal.reason}.")
   }
