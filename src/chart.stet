@@ -2,11 +2,12 @@
 // crowding.
 import markup
 import unicode/wrapping
+import ./bars { Bar }
 import ./frame { eye_of }
 import ./layout {
   Layout, crowding_height, label_offset, margin, text_width, track_height, tracks_left,
 }
-import ./plan { Bar, Plan }
+import ./plan { Plan }
 import ./wording
 
 const style: Html = embed "style.html"

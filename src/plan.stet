@@ -1,14 +1,14 @@
 // Puts the stages together: removes, folds, orders and packs a frame, ready to be shown.
+part harm
+
+import ./bars { Bar, are_apart, pack_bars, spans_lifetimes }
 import ./fold { Folding }
 import ./frame { Buffer, Frame, are_twins, eye_of, twin_of }
 import ./groups { groups_of, is_grouped, positions_in }
 import ./order
 import ./prune
-import ./symmetry { are_paired, matches_exactly }
+import ./symmetry { matches_exactly, matches_partner, stays_in_chain }
 import ./tracks { Span, is_alive }
-
-// One buffer, or a folded pair, on its track.
-pub data Bar { buffers: List<Int>, span: Span, track: Int }
 
 pub data Plan {
   frame: Frame,  // What's left of the frame. Passes and buffers are numbered as in this.
@@ -36,22 +36,12 @@ spec fn has_own_steps(plan: Plan) -> Bool {
     }
 }
 
-// Whether `b` is the twin of `a`, and uses the same shared buffers and the twins of the others.
-spec fn does_the_same(frame: Frame, a: Int, b: Int) -> Bool {
-  (some(a_name), some(b_name)) = (frame.passes.get(a), frame.passes.get(b)) else return false
-  are_twins(a_name, b_name) and every buffer in frame.buffers {
-    if buffer.readers.has(a) or buffer.writers.has(a) {
-      any other in frame.buffers {
-        (if eye_of(buffer.name) is none {
-          other.name == buffer.name
-        } else {
-          are_twins(buffer.name, other.name)
-        })
-          and (other.readers.has(b) or not buffer.readers.has(a))
-          and (other.writers.has(b) or not buffer.writers.has(a))
-      }
+// Whether each buffer is in one bar, by itself or with its partner, and that bar is its lifetime.
+spec fn has_own_bars(plan: Plan) -> Bool {
+  is_grouped(plan.bars.map(bar => bar.buffers), plan.folding.buffer_partners)
+    and every bar in plan.bars {
+      bar.track >= 0 and spans_lifetimes(bar, plan.frame, plan.steps, plan.columns.size)
     }
-  }
 }
 
 pub fn make(described: Frame, should_fold: Bool, effort: Int = order.default_effort) -> Plan {
@@ -69,14 +59,10 @@ pub fn make(described: Frame, should_fold: Bool, effort: Int = order.default_eff
   claim matches_exactly(result.frame, result.folding)
   claim has_own_steps(result)
   claim if not should_fold { result.steps.all_distinct(step => step) }
+  claim only_twins_run_at_once(result) by { steps_are_safe(result) }
 
-  // The same from the renderer's side: whatever runs along with a pass does its work for the other
-  // eye.
-  claim every a, step in result.steps {
-    every b in 0..result.steps.size {
-      if a != b and result.steps[b] == step { does_the_same(result.frame, a, b) }
-    }
-  }
+  claim has_own_bars(result) and are_apart(result.bars)
+  claim has_room_for_every_use(result) and never_overwrites(result) by { tracks_are_safe(result) }
 
   claim every step in 0..result.columns.size {
     result.alive[step] == result.frame.buffers.count(buffer => is_alive(buffer, result.steps, step))
@@ -148,17 +134,4 @@ fn merge_passes(frame: Frame, groups: [List<Int>], group_of: [Int]) -> Frame {
       readers: Set.of(buffer.readers.map(pass => group_of[pass])).keys(),
     }),
   }
-}
-
-// Folded buffers are used at the same steps, so either one's lifetime stands for both.
-fn pack_bars(frame: Frame, folding: Folding, steps: [Int], step_count: Size) -> List<Bar> {
-  proved require matches_exactly(frame, folding)
-
-  var bars = groups_of(folding.buffer_partners).map(buffers => {
-    Bar { buffers, span: tracks.lifetime(frame.buffers[buffers[0]], steps, step_count), track: 0 }
-  })
-
-  bars.sort_by(bar => (bar.span.first, -bar.span.last))
-  for at, track in tracks.pack(bars.map(bar => bar.span)) { bars[at].track = track }
-  bars
 }

@@ -214,3 +214,14 @@ test "after a narrow search, a folded plan only says that it's the best if it is
 
   expect missed_count > 50 and certain_count > 50
 }
+
+test "a plan has only as many tracks as bars that overlap, with no gaps" (
+  seed: u32,
+  should_fold: Bool,
+) {
+  plan = make(scrambled_frame(seed, 8), should_fold)
+  overlaps =
+    List.filled_by(plan.columns.size, step => plan.bars.count(bar => bar.span.covers(step)))
+  expect plan.track_count() == overlaps.max()
+  expect plan.bars.all(bar => bar.track < plan.track_count())
+}

@@ -66,6 +66,7 @@ pub fn most_crowded(counts: [Int]) -> Int {
 // possible.
 pub fn pack(spans: [Span]) -> List<Int> {
   claim result.size == spans.size
+  claim every track in result { track >= 0 }
   claim every b in 0..spans.size {
     every a in 0..b {
       if result[a] == result[b] { spans[a].last < spans[b].first }

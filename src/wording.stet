@@ -1,7 +1,8 @@
 // The names and sentences that describe a plan, and the plan as plain text.
 import unicode
+import ./bars { Bar }
 import ./frame { stem_of }
-import ./plan { Bar, Plan }
+import ./plan { Plan }
 
 // A folded pair goes by its stem.
 fn label(first_name: Str, count: Int) -> Text {

@@ -1,0 +1,96 @@
+// Gives each buffer, or each folded pair, a bar on a track.
+import ./fold { Folding }
+import ./frame { Buffer, Frame }
+import ./groups { groups_of, is_group, is_grouped }
+import ./symmetry { is_mirrored, matches_exactly, matches_partner, partner_of }
+import ./tracks { Span, is_alive }
+
+// One buffer, or a folded pair, on its track.
+pub data Bar { buffers: List<Int>, span: Span, track: Int }
+
+// Whether the bar covers just the steps at which its buffer is alive, and that goes for both eyes'.
+pub spec fn spans_lifetimes(bar: Bar, frame: Frame, steps: [Int], step_count: Int) -> Bool {
+  every id in bar.buffers {
+    frame.buffers.get(id) is some(buffer)
+      and every step in 0..step_count { bar.span.covers(step) == is_alive(buffer, steps, step) }
+  }
+}
+
+// Whether each bar ends before the next one on its track begins.
+pub spec fn are_apart(bars: [Bar]) -> Bool {
+  every b in 0..bars.size {
+    every a in 0..b {
+      if bars[a].track == bars[b].track { bars[a].span.last < bars[b].span.first }
+    }
+  }
+}
+
+pub spec fn run_together(partners: [Int], steps: [Int]) -> Bool {
+  every pass, partner in partners { steps.get(partner) == steps.get(pass) }
+}
+
+pub fn pack_bars(frame: Frame, folding: Folding, steps: [Int], step_count: Size) -> List<Bar> {
+  proved require matches_exactly(frame, folding) and run_together(folding.pass_partners, steps)
+  claim is_grouped(result.map(bar => bar.buffers), folding.buffer_partners)
+  claim every bar in result {
+    bar.track >= 0 and spans_lifetimes(bar, frame, steps, step_count)
+  }
+
+  claim are_apart(result)
+
+  groups = groups_of(folding.buffer_partners)
+  var bars = groups.map(buffers => bar_for(buffers, frame, folding, steps, step_count))
+  prove bars.map(bar => bar.buffers) == groups
+  spec unsorted = bars
+  bars.sort_by(bar => (bar.span.first, -bar.span.last))
+  prove is_permutation(bars.map(bar => bar.buffers), groups) by {
+    permutation_map(bars, unsorted, bar => bar.buffers)
+  }
+
+  prove is_grouped(bars.map(bar => bar.buffers), folding.buffer_partners)
+  prove every bar in bars { spans_lifetimes(bar, frame, steps, step_count) }
+  place_on_tracks(edit bars)
+  bars
+}
+
+fn place_on_tracks(edit bars: List<Bar>) {
+  claim bars.size == (old bars).size
+  claim every at, bar in bars {
+    bar.buffers == (old bars)[at].buffers and bar.span == (old bars)[at].span and bar.track >= 0
+  }
+
+  claim bars.map(bar => bar.buffers) == (old bars).map(bar => bar.buffers)
+  claim are_apart(bars)
+
+  for at, track in tracks.pack(bars.map(bar => bar.span)) { bars[at].track = track }
+}
+
+// Folded buffers are used at the same steps, so either one's lifetime stands for both.
+fn bar_for(buffers: [Int], frame: Frame, folding: Folding, steps: [Int], step_count: Size) -> Bar {
+  proved require matches_exactly(frame, folding) and run_together(folding.pass_partners, steps)
+  proved require is_group(buffers, folding.buffer_partners)
+  claim result.buffers == buffers and spans_lifetimes(result, frame, steps, step_count)
+
+  spec other_id = folding.buffer_partners[buffers[0]]
+  prove matches_partner(frame, folding, buffers[0]) and matches_partner(frame, folding, other_id)
+  proof mirrors_live_together(
+    frame.buffers[buffers[0]],
+    frame.buffers[other_id],
+    folding.pass_partners,
+    steps,
+    step_count,
+  )
+  Bar { buffers, span: tracks.lifetime(frame.buffers[buffers[0]], steps, step_count), track: 0 }
+}
+
+proof fn mirrors_live_together(
+  one: Buffer,
+  other: Buffer,
+  partners: [Int],
+  steps: [Int],
+  step_count: Int,
+) {
+  require is_mirrored(one, other, partners), is_mirrored(other, one, partners)
+  require run_together(partners, steps)
+  claim every step in 0..step_count { is_alive(one, steps, step) == is_alive(other, steps, step) }
+}

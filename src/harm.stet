@@ -1,0 +1,127 @@
+// What a renderer that follows a plan relies on, put in terms of its own passes and buffers, and
+// why that follows from what the stages claim.
+part of plan
+
+// Whatever runs along with a pass does that pass's work for the other eye.
+spec fn only_twins_run_at_once(plan: Plan) -> Bool {
+  every a, step in plan.steps {
+    every b in 0..plan.steps.size {
+      if a != b and plan.steps[b] == step { does_the_same(plan.frame, a, b) }
+    }
+  }
+}
+
+// Whether `b` is the twin of `a`, and uses the same shared buffers and the twins of the others.
+spec fn does_the_same(frame: Frame, a: Int, b: Int) -> Bool {
+  (some(a_name), some(b_name)) = (frame.passes.get(a), frame.passes.get(b)) else return false
+  are_twins(a_name, b_name) and every buffer in frame.buffers {
+    if buffer.readers.has(a) or buffer.writers.has(a) {
+      any other in frame.buffers { stands_in_for(buffer, other, a, b) }
+    }
+  }
+}
+
+spec fn stands_in_for(buffer: Buffer, other: Buffer, a: Int, b: Int) -> Bool {
+  is_twin = if eye_of(buffer.name) is none {
+    other.name == buffer.name
+  } else {
+    are_twins(buffer.name, other.name)
+  }
+
+  is_twin
+    and (other.readers.has(b) or not buffer.readers.has(a))
+    and (other.writers.has(b) or not buffer.writers.has(a))
+}
+
+// A buffer is on a track whenever a pass uses it.
+spec fn has_room_for_every_use(plan: Plan) -> Bool {
+  every id, buffer in plan.frame.buffers {
+    any bar in plan.bars { bar.buffers.has(id) and covers_uses(bar, buffer, plan.steps) }
+  }
+}
+
+spec fn covers_uses(bar: Bar, buffer: Buffer, steps: [Int]) -> Bool {
+  every pass in buffer.writers + buffer.readers {
+    steps.get(pass) is some(step) and bar.span.covers(step)
+  }
+}
+
+// No track is needed by two bars at once. This goes by the buffers' own uses, and not by spans.
+spec fn never_overwrites(plan: Plan) -> Bool {
+  every a, one in plan.bars {
+    every b, other in plan.bars {
+      if a != b and one.track == other.track {
+        every step in 0..plan.columns.size {
+          not (is_occupied(plan, one, step) and is_occupied(plan, other, step))
+        }
+      }
+    }
+  }
+}
+
+spec fn is_occupied(plan: Plan, bar: Bar, step: Int) -> Bool {
+  any id in bar.buffers {
+    plan.frame.buffers.get(id) is some(buffer) and is_alive(buffer, plan.steps, step)
+  }
+}
+
+proof fn partners_do_the_same(frame: Frame, folding: Folding, a: Int, b: Int) {
+  require matches_exactly(frame, folding), folding.pass_partners.get(a) == b, a != b
+  claim does_the_same(frame, a, b)
+
+  prove every id, buffer in frame.buffers {
+    if buffer.readers.has(a) or buffer.writers.has(a) {
+      stands_in_for(buffer, frame.buffers[folding.buffer_partners[id]], a, b)
+    }
+  } by {
+    prove matches_partner(frame, folding, id)
+    prove stays_in_chain(frame, folding, a, id)
+  }
+}
+
+proof fn steps_are_safe(plan: Plan) {
+  require matches_exactly(plan.frame, plan.folding), has_own_steps(plan)
+  claim only_twins_run_at_once(plan)
+
+  prove every a, step in plan.steps {
+    every b in 0..plan.steps.size {
+      if a != b and plan.steps[b] == step { does_the_same(plan.frame, a, b) }
+    }
+  } by {
+    prove plan.folding.pass_partners.get(a) == b
+    partners_do_the_same(plan.frame, plan.folding, a, b)
+  }
+}
+
+proof fn tracks_are_safe(plan: Plan) {
+  require matches_exactly(plan.frame, plan.folding),
+    has_own_steps(plan),
+    has_own_bars(plan),
+    are_apart(plan.bars)
+  require every buffer in plan.frame.buffers {
+    every pass in buffer.writers + buffer.readers { 0 <= pass < plan.frame.passes.size }
+  }
+
+  claim has_room_for_every_use(plan)
+  claim never_overwrites(plan)
+
+  prove every step in plan.steps { 0 <= step < plan.columns.size }
+  prove every id in 0..plan.frame.buffers.size {
+    any bar in plan.bars { bar.buffers.has(id) }
+  }
+
+  prove every bar in plan.bars {
+    every id in bar.buffers { covers_uses(bar, plan.frame.buffers[id], plan.steps) }
+  } by {
+    lifetime_covers_uses(bar, plan.frame.buffers[id], plan.steps, plan.columns.size)
+  }
+}
+
+proof fn lifetime_covers_uses(bar: Bar, buffer: Buffer, steps: [Int], step_count: Int) {
+  require every step in 0..step_count { bar.span.covers(step) == is_alive(buffer, steps, step) }
+  require every step in steps { 0 <= step < step_count }
+  require every pass in buffer.writers + buffer.readers { 0 <= pass < steps.size }
+  claim covers_uses(bar, buffer, steps)
+
+  prove every pass in buffer.writers + buffer.readers { is_alive(buffer, steps, steps[pass]) }
+}
