@@ -6,12 +6,13 @@ import ./fold { Folding }
 import ./frame { Buffer, Frame, are_twins, eye_of, twin_of }
 import ./groups { groups_of, is_grouped, positions_in }
 import ./order
-import ./prune
+import ./prune { is_remainder, keeps_what_contributes }
 import ./symmetry { matches_exactly, matches_partner, stays_in_chain }
 import ./tracks { Span, is_alive }
 
 pub data Plan {
-  frame: Frame,  // What's left of the frame. Passes and buffers are numbered as in this.
+  frame: Frame,         // What's left of the frame. Passes and buffers are numbered as in this.
+  is_kept: List<Bool>,  // For each of the passes that were described.
   folding: Folding,
   steps: List<Int>,          // The step of each pass.
   columns: List<List<Int>>,  // The pass, or the folded pair, at each step.
@@ -45,6 +46,10 @@ spec fn has_own_bars(plan: Plan) -> Bool {
 }
 
 pub fn make(described: Frame, should_fold: Bool, effort: Int = order.default_effort) -> Plan {
+  // The plan's frame is the one described, less just the passes that contribute nothing.
+  claim keeps_what_contributes(described, result.is_kept)
+  claim is_remainder(result.frame, described, result.is_kept)
+
   claim every buffer in result.frame.buffers {
     every writer in buffer.writers {
       every reader in buffer.readers { result.steps[writer] < result.steps[reader] }
@@ -97,6 +102,7 @@ pub fn make(described: Frame, should_fold: Bool, effort: Int = order.default_eff
     steps,
     columns,
     alive,
+    is_kept: pruned.is_kept,
     removed_passes: pruned.removed_passes,
     removed_buffers: pruned.removed_buffers,
   }

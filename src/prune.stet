@@ -1,26 +1,65 @@
 // Removes the passes that contribute nothing to the frame's outputs.
 import ./frame { Buffer, Frame, graph_of }
 
-pub data Pruned { frame: Frame, removed_passes: List<Text>, removed_buffers: List<Text> }
+pub data Pruned {
+  frame: Frame,
+  is_kept: List<Bool>,  // For each of the passes that were described.
+  removed_passes: List<Text>,
+  removed_buffers: List<Text>,
+}
 
 // Whether what a buffer's writer draws is put to use, by the frame itself or by a kept pass that
 // reads it or draws over it. `turn` is the writer's position among the buffer's.
-spec fn is_used(buffer: Buffer, turn: Size, is_kept: [Bool]) -> Bool {
+pub spec fn is_used(buffer: Buffer, turn: Size, is_kept: [Bool]) -> Bool {
   buffer.is_output
     or (any reader in buffer.readers { is_kept.get(reader) == true })
     or any later in turn + 1..buffer.writers.size { is_kept.get(buffer.writers[later]) == true }
 }
 
-spec fn contributes(frame: Frame, pass: Int, is_kept: [Bool]) -> Bool {
+pub spec fn contributes(frame: Frame, pass: Int, is_kept: [Bool]) -> Bool {
   any buffer in frame.buffers {
     any turn, writer in buffer.writers { writer == pass and is_used(buffer, turn, is_kept) }
   }
 }
 
+pub spec fn keeps_what_contributes(frame: Frame, is_kept: [Bool]) -> Bool {
+  is_kept.size == frame.passes.size
+    and every pass, is_needed in is_kept { is_needed == contributes(frame, pass, is_kept) }
+}
+
+// A pass's number once the others are removed, or none if it's removed itself.
+pub spec fn new_id(pass: Int, is_kept: [Bool]) -> Int? {
+  if is_kept.get(pass) == true { is_kept[..pass].count_of(true) } else { none }
+}
+
+pub spec fn has_kept_user(buffer: Buffer, is_kept: [Bool]) -> Bool {
+  any pass in buffer.writers + buffer.readers { is_kept.get(pass) == true }
+}
+
+// Whether `kept` is `buffer` with all its connections to kept passes, in order, and no others.
+pub spec fn is_trimmed(kept: Buffer, buffer: Buffer, is_kept: [Bool]) -> Bool {
+  kept.name == buffer.name
+    and kept.is_input == buffer.is_input
+    and kept.is_output == buffer.is_output
+    and kept.writers == buffer.writers.filter_map(pass => new_id(pass, is_kept))
+    and kept.readers == buffer.readers.filter_map(pass => new_id(pass, is_kept))
+}
+
+// Whether `kept` has just the kept passes of `frame` and the buffers that they use, in order.
+pub spec fn is_remainder(kept: Frame, frame: Frame, is_kept: [Bool]) -> Bool {
+  used = frame.buffers.filter(buffer => has_kept_user(buffer, is_kept))
+  kept.title == frame.title
+    and kept.passes.size == is_kept.count_of(true)
+    and (every pass, name in frame.passes {
+      if new_id(pass, is_kept) is some(id) { kept.passes.get(id) == name }
+    })
+    and kept.buffers.size == used.size
+    and every at, buffer in used { is_trimmed(kept.buffers[at], buffer, is_kept) }
+}
+
 // A flag for each pass, which is set if an output depends on it.
 fn needed_passes(frame: Frame) -> List<Bool> {
-  claim result.size == frame.passes.size
-  claim every pass, is_needed in result { is_needed == contributes(frame, pass, result) }
+  claim keeps_what_contributes(frame, result)
 
   outputs = frame.buffers.filter(buffer => buffer.is_output)
   finishers = outputs.filter_map(buffer => buffer.writers.last())
@@ -61,9 +100,19 @@ fn reached(node_count: Size, edges: [(Int, Int)], starts: [Int]) -> List<Bool> {
 // A buffer stays if any remaining pass uses it. Even one that nobody reads takes room while it's
 // being written.
 pub fn prune(frame: Frame) -> Pruned {
+  claim keeps_what_contributes(frame, result.is_kept)
+  claim is_remainder(result.frame, frame, result.is_kept)
+
+  is_kept = needed_passes(frame)
   var kept = Frame { title: frame.title }, new_ids = List<Int?>()
   var removed_passes = List<Text>(), removed_buffers = List<Text>()
-  for pass, is_needed in needed_passes(frame) {
+  for pass, is_needed in is_kept {
+    invariant kept.passes.size == is_kept[..pass].count_of(true) and new_ids.size == pass
+    invariant every done, id in new_ids { id == new_id(done, is_kept) }
+    invariant every done in 0..pass {
+      if new_id(done, is_kept) is some(id) { kept.passes.get(id) == frame.passes[done] }
+    }
+
     if is_needed {
       new_ids.push(kept.passes.size)
       kept.passes.push(frame.passes[pass])
@@ -73,17 +122,33 @@ pub fn prune(frame: Frame) -> Pruned {
     }
   }
 
-  for buffer in frame.buffers {
-    writers = buffer.writers.filter_map(pass => new_ids[pass])
-    readers = buffer.readers.filter_map(pass => new_ids[pass])
-    if writers.is_empty() and readers.is_empty() {
-      removed_buffers.push(buffer.name)
+  for id, buffer in frame.buffers {
+    invariant kept.buffers.size
+      == frame.buffers[..id].filter(done => has_kept_user(done, is_kept)).size
+    invariant every at, used in frame.buffers[..id].filter(done => has_kept_user(done, is_kept)) {
+      is_trimmed(kept.buffers[at], used, is_kept)
+    }
+
+    if trim(buffer, new_ids, proof_only(is_kept)) is some(trimmed) {
+      kept.buffers.push(trimmed)
     } else {
-      kept.buffers.push(Buffer { ..buffer, writers, readers })
+      removed_buffers.push(buffer.name)
     }
   }
 
-  Pruned { frame: kept, removed_passes, removed_buffers }
+  Pruned { frame: kept, is_kept, removed_passes, removed_buffers }
+}
+
+fn trim(buffer: Buffer, new_ids: [Int?], is_kept: ProofOnly<List<Bool>>) -> Buffer? {
+  proved require new_ids.size == is_kept.size
+    and every pass, id in new_ids { id == new_id(pass, is_kept) }
+  claim (result is not none) == has_kept_user(buffer, is_kept)
+  claim if result is some(kept) { is_trimmed(kept, buffer, is_kept) }
+
+  writers = buffer.writers.filter_map(pass => new_ids[pass])
+  readers = buffer.readers.filter_map(pass => new_ids[pass])
+  if writers.is_empty() and readers.is_empty() { return none }
+  Buffer { ..buffer, writers, readers }
 }
 
 // Keeping just the writer that each use depends on directly keeps all those before it too.
