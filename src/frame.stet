@@ -42,7 +42,20 @@ pub fn twin_of(name: Str) -> Text {
   }
 }
 
+pub fn is_twin(name: Str, other: Str) -> Bool {
+  claim if result { are_twins(name, other) }
+
+  eye_of(name) is not none and other == twin_of(name)
+}
+
 pub fn Buffer.users(self) -> List<Int> { @writers + @readers }
+
+// Whether every writer and reader is one of the frame's passes.
+pub spec fn Frame.has_all_users(self) -> Bool {
+  every buffer in @buffers {
+    every pass in buffer.writers + buffer.readers { 0 <= pass < @passes.size }
+  }
+}
 
 // Whether `pass` reads or draws over the buffer just as `writer` left it.
 pub spec fn Buffer.hands_over(self, writer: Int, pass: Int) -> Bool {

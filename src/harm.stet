@@ -2,6 +2,34 @@
 // why that follows from what the stages claim.
 part of plan
 
+// When a pass of the description runs, if it does.
+spec fn step_of(plan: Plan, pass: Int) -> Int? { plan.steps.get(try new_id(pass, plan.is_kept)) }
+
+// Each output, and each pass that runs, gets the picture that was described, with no layer missing
+// or out of order.
+spec fn finishes_every_picture(described: Frame, plan: Plan) -> Bool {
+  every buffer in described.buffers { finishes_picture(buffer, described.passes, plan) }
+}
+
+spec fn finishes_picture(buffer: Buffer, names: [Text], plan: Plan) -> Bool {
+  (every writer in buffer.writers { step_of(plan, writer) is not none or not buffer.is_output })
+    and (every writer in buffer.writers {
+      every reader in buffer.readers {
+        step_of(plan, reader) is none or is_earlier(step_of(plan, writer), step_of(plan, reader))
+      }
+    })
+    and every turn in 1..buffer.writers.size {
+      (under, over) = (buffer.writers[turn - 1], buffer.writers[turn])
+      step_of(plan, over) is none
+        or may_draw_over(
+          step_of(plan, under),
+          step_of(plan, over),
+          names.get(under),
+          names.get(over),
+        )
+    }
+}
+
 // Whatever runs along with a pass does that pass's work for the other eye.
 spec fn only_twins_run_at_once(plan: Plan) -> Bool {
   every a, step in plan.steps {
@@ -65,6 +93,73 @@ spec fn is_occupied(plan: Plan, bar: Bar, step: Int) -> Bool {
   }
 }
 
+proof fn pictures_are_safe(described: Frame, plan: Plan) {
+  require described.has_all_users(), keeps_what_contributes(described, plan.is_kept)
+  require is_remainder(plan.frame, described, plan.is_kept),
+    plan.steps.size == plan.frame.passes.size
+  require every buffer in plan.frame.buffers {
+    reads_after_writes(buffer, plan.steps) and draws_in_order(buffer, plan.frame.passes, plan.steps)
+  }
+
+  claim finishes_every_picture(described, plan)
+
+  prove every buffer in described.buffers { finishes_picture(buffer, described.passes, plan) } by {
+    prove every turn, writer in buffer.writers {
+      if is_used(buffer, turn, plan.is_kept) { plan.is_kept.get(writer) == true }
+    } by {
+      prove contributes(described, writer, plan.is_kept)
+    }
+
+    if has_kept_user(buffer, plan.is_kept) {
+      prove any kept in plan.frame.buffers { is_trimmed(kept, buffer, plan.is_kept) }
+      if plan.frame.buffers.first_where(kept => is_trimmed(kept, buffer, plan.is_kept))
+          is some(kept) {
+        picture_is_safe(buffer, kept, described.passes, plan)
+      }
+    }
+  }
+}
+
+proof fn picture_is_safe(buffer: Buffer, kept: Buffer, names: [Text], plan: Plan) {
+  require is_trimmed(kept, buffer, plan.is_kept), names.size == plan.is_kept.size
+  require plan.steps.size == plan.frame.passes.size
+  require every pass, name in names {
+    if new_id(pass, plan.is_kept) is some(id) { plan.frame.passes.get(id) == name }
+  }
+
+  require every turn, writer in buffer.writers {
+    if is_used(buffer, turn, plan.is_kept) { plan.is_kept.get(writer) == true }
+  }
+
+  require reads_after_writes(kept, plan.steps), draws_in_order(kept, plan.frame.passes, plan.steps)
+  claim finishes_picture(buffer, names, plan)
+
+  prove every turn in 1..buffer.writers.size {
+    if plan.is_kept.get(buffer.writers[turn]) == true {
+      kept.writers.get(turn) == new_id(buffer.writers[turn], plan.is_kept)
+        and kept.writers.get(turn - 1) == new_id(buffer.writers[turn - 1], plan.is_kept)
+    }
+  } by {
+    prove every earlier in 0..turn { is_used(buffer, earlier, plan.is_kept) }
+    kept_writers_keep_turns(buffer.writers, turn + 1, plan.is_kept)
+  }
+}
+
+proof fn kept_writers_keep_turns(writers: [Int], count: Int, is_kept: [Bool]) {
+  require 0 <= count <= writers.size, every turn in 0..count { is_kept.get(writers[turn]) == true }
+  claim every turn in 0..count {
+    writers.filter_map(pass => new_id(pass, is_kept)).get(turn) == new_id(writers[turn], is_kept)
+  }
+
+  claim if count == writers.size {
+    writers.filter_map(pass => new_id(pass, is_kept)).size == count
+  }
+
+  if writers.size > 0 {
+    kept_writers_keep_turns(writers[..writers.size - 1], min(count, writers.size - 1), is_kept)
+  }
+}
+
 proof fn partners_do_the_same(frame: Frame, folding: Folding, a: Int, b: Int) {
   require matches_exactly(frame, folding), folding.pass_partners.get(a) == b, a != b
   claim does_the_same(frame, a, b)
@@ -98,10 +193,7 @@ proof fn tracks_are_safe(plan: Plan) {
     has_own_steps(plan),
     has_own_bars(plan),
     are_apart(plan.bars)
-  require every buffer in plan.frame.buffers {
-    every pass in buffer.writers + buffer.readers { 0 <= pass < plan.frame.passes.size }
-  }
-
+  require plan.frame.has_all_users()
   claim has_room_for_every_use(plan)
   claim never_overwrites(plan)
 

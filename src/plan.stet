@@ -3,10 +3,12 @@ part harm
 
 import ./bars { Bar, are_apart, pack_bars, spans_lifetimes }
 import ./fold { Folding }
-import ./frame { Buffer, Frame, are_twins, eye_of, twin_of }
+import ./frame { Buffer, Frame, are_twins, eye_of, is_twin }
 import ./groups { groups_of, is_grouped, positions_in }
 import ./order
-import ./prune { is_remainder, keeps_what_contributes }
+import ./prune {
+  contributes, has_kept_user, is_remainder, is_trimmed, is_used, keeps_what_contributes, new_id,
+}
 import ./symmetry { matches_exactly, matches_partner, stays_in_chain }
 import ./tracks { Span, is_alive }
 
@@ -51,14 +53,11 @@ pub fn make(described: Frame, should_fold: Bool, effort: Int = order.default_eff
   claim is_remainder(result.frame, described, result.is_kept)
 
   claim every buffer in result.frame.buffers {
-    every writer in buffer.writers {
-      every reader in buffer.readers { result.steps[writer] < result.steps[reader] }
-    }
+    reads_after_writes(buffer, result.steps)
+      and draws_in_order(buffer, result.frame.passes, result.steps)
   }
 
-  claim every buffer in result.frame.buffers {
-    is_drawn_in_order(buffer, result.frame.passes, result.steps)
-  }
+  claim finishes_every_picture(described, result) by { pictures_are_safe(described, result) }
 
   // Passes share a step exactly when they're partners, in chains that match.
   claim matches_exactly(result.frame, result.folding)
@@ -108,21 +107,45 @@ pub fn make(described: Frame, should_fold: Bool, effort: Int = order.default_eff
   }
 }
 
-fn is_written_before_read(buffer: Buffer, steps: [Int]) -> Bool {
-  claim result == every writer in buffer.writers {
-    every reader in buffer.readers { steps[writer] < steps[reader] }
+spec fn reads_after_writes(buffer: Buffer, steps: [Int]) -> Bool {
+  every writer in buffer.writers {
+    every reader in buffer.readers { is_earlier(steps.get(writer), steps.get(reader)) }
   }
+}
+
+// Whether each writer runs after the one listed before it. A pass's two eyes may run at once.
+spec fn draws_in_order(buffer: Buffer, names: [Text], steps: [Int]) -> Bool {
+  every turn in 1..buffer.writers.size {
+    (under, over) = (buffer.writers[turn - 1], buffer.writers[turn])
+    may_draw_over(steps.get(under), steps.get(over), names.get(under), names.get(over))
+  }
+}
+
+spec fn is_earlier(one: Int?, other: Int?) -> Bool { one is some(a) and other is some(b) and a < b }
+
+spec fn may_draw_over(under: Int?, over: Int?, under_name: Text?, over_name: Text?) -> Bool {
+  is_earlier(under, over)
+    or (under is not none
+      and under == over
+      and under_name is some(a)
+      and over_name is some(b)
+      and are_twins(a, b))
+}
+
+fn is_written_before_read(buffer: Buffer, steps: [Int]) -> Bool {
+  claim result == reads_after_writes(buffer, steps)
 
   last_write = buffer.writers.map(pass => steps[pass]).max() else return true
   first_read = buffer.readers.map(pass => steps[pass]).min() else return true
   last_write < first_read
 }
 
-// Whether each writer runs after the one listed before it. A pass's two eyes may run at once.
 fn is_drawn_in_order(buffer: Buffer, names: [Text], steps: [Int]) -> Bool {
+  claim if result { draws_in_order(buffer, names, steps) }
+
   for at in 1..buffer.writers.size {
     (under, over) = (buffer.writers[at - 1], buffer.writers[at])
-    are_folded = steps[under] == steps[over] and names[over] == twin_of(names[under])
+    are_folded = steps[under] == steps[over] and is_twin(names[under], names[over])
     if not (steps[under] < steps[over] or are_folded) { return false }
   }
 

@@ -102,6 +102,15 @@ fn reached(node_count: Size, edges: [(Int, Int)], starts: [Int]) -> List<Bool> {
 pub fn prune(frame: Frame) -> Pruned {
   claim keeps_what_contributes(frame, result.is_kept)
   claim is_remainder(result.frame, frame, result.is_kept)
+  claim frame.has_all_users()
+  claim result.removed_passes
+    == range_list(0, frame.passes.size)
+      .filter(pass => not result.is_kept[pass])
+      .map(pass => frame.passes[pass])
+  claim result.removed_buffers
+    == frame.buffers
+      .filter(buffer => not has_kept_user(buffer, result.is_kept))
+      .map(buffer => buffer.name)
 
   is_kept = needed_passes(frame)
   var kept = Frame { title: frame.title }, new_ids = List<Int?>()
@@ -144,6 +153,7 @@ fn trim(buffer: Buffer, new_ids: [Int?], is_kept: ProofOnly<List<Bool>>) -> Buff
     and every pass, id in new_ids { id == new_id(pass, is_kept) }
   claim (result is not none) == has_kept_user(buffer, is_kept)
   claim if result is some(kept) { is_trimmed(kept, buffer, is_kept) }
+  claim every pass in buffer.writers + buffer.readers { 0 <= pass < new_ids.size }
 
   writers = buffer.writers.filter_map(pass => new_ids[pass])
   readers = buffer.readers.filter_map(pass => new_ids[pass])

@@ -3,7 +3,7 @@
 // This shares nothing with the search for mismatches in fold.stet, so that it can catch a slip
 // there.
 import ./fold { Folding }
-import ./frame { Buffer, Frame, are_twins, eye_of, twin_of }
+import ./frame { Buffer, Frame, are_twins, eye_of, is_twin }
 
 pub spec fn partner_of(partners: [Int], id: Int) -> Int { partners.get(id) else id }
 
@@ -83,8 +83,7 @@ fn has_only_twins(names: [Text], partners: [Int]) -> Bool {
   if partners.size != names.size { return false }
   for id, partner in partners {
     if partners.get(partner) != id { return false }
-    if partner == id { continue }
-    if eye_of(names[id]) is none or names[partner] != twin_of(names[id]) { return false }
+    if partner != id and not is_twin(names[id], names[partner]) { return false }
   }
 
   true
