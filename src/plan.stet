@@ -68,11 +68,13 @@ pub fn make(described: Frame, should_fold: Bool, effort: Int = order.default_eff
   claim has_own_bars(result) and are_apart(result.bars)
   claim has_room_for_every_use(result) and never_overwrites(result) by { tracks_are_safe(result) }
 
+  claim result.alive.size == result.columns.size
   claim every step in 0..result.columns.size {
     result.alive[step] == result.frame.buffers.count(buffer => is_alive(buffer, result.steps, step))
   }
 
   claim every count in result.alive { count <= result.peak() }
+  claim every step in 0..result.crowded_step { result.alive[step] < result.peak() }
 
   pruned = prune.prune(described)
   frame = pruned.frame
@@ -92,9 +94,14 @@ pub fn make(described: Frame, should_fold: Bool, effort: Int = order.default_eff
   }
 
   alive = tracks.alive_counts(frame.buffers, steps, columns.size)
+  crowded_step = tracks.most_crowded(alive)
+
+  // `is_fewest` is about the search's peak, so that has to be the one that's shown.
+  if alive[crowded_step] != chosen.order.peak { panic("the order was chosen for other buffers") }
+
   Plan {
     bars: pack_bars(frame, folding, steps, columns.size),
-    crowded_step: tracks.most_crowded(alive),
+    crowded_step,
     is_fewest: chosen.is_fewest,
     frame,
     folding,

@@ -68,7 +68,7 @@ def can_stay_under(limit, dots, draws, inputs, outputs):
     return bool(beginnings)
 
 
-def check(passes, inputs, outputs, options):
+def check(passes, inputs, outputs, options, try_all_orders=True):
     """Returns how many folded passes the chart has."""
     run = subprocess.run(
         [os.environ["PROGRAM"], *options], input=describe(passes, inputs, outputs).encode(),
@@ -134,7 +134,7 @@ def check(passes, inputs, outputs, options):
 
     peak, heading = max(alive.values()), chart.find(f"{SVG}text[@class='alarm']").text
     assert heading.startswith(f"Most crowded: {peak} buffer")
-    if len(columns) <= 50:
+    if try_all_orders:
         assert heading.endswith("No order of these steps needs fewer.")
         assert not can_stay_under(peak, dots, draws, inputs, outputs), "another order needs fewer"
         assert can_stay_under(peak + 1, dots, draws, inputs, outputs)
@@ -148,6 +148,10 @@ for seed, overdraw_rate in itertools.product(range(150), (0, 0.9)):
     assert check(*frame, ["--no-fold"]) == 0
 assert folded > 100, folded
 
+# The search keeps its sets of steps as bits, and half of these have more than fit in one word.
+for seed in range(12):
+    check(*random_frame(random.Random(seed), 110, 0.02), [])
+
 # Far larger than any real frame. The last is too large to search at all.
 for stages, overdraw_rate in itertools.product((150, 1000, 6000), (0, 0.9)):
-    check(*random_frame(random.Random(stages), stages, 0.02, overdraw_rate), [])
+    check(*random_frame(random.Random(stages), stages, 0.02, overdraw_rate), [], try_all_orders=False)
