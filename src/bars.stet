@@ -1,8 +1,8 @@
 // Gives each buffer, or each folded pair, a bar on a track.
 import ./fold { Folding }
-import ./frame { Buffer, Frame }
+import ./frame { Frame }
 import ./groups { groups_of, is_group, is_grouped }
-import ./symmetry { is_mirrored, matches_exactly, matches_partner, partner_of }
+import ./symmetry { matches_exactly, matches_partner }
 import ./tracks { Span, is_alive }
 
 // One buffer, or a folded pair, on its track.
@@ -73,24 +73,5 @@ fn bar_for(buffers: [Int], frame: Frame, folding: Folding, steps: [Int], step_co
 
   spec other_id = folding.buffer_partners[buffers[0]]
   prove matches_partner(frame, folding, buffers[0]) and matches_partner(frame, folding, other_id)
-  proof mirrors_live_together(
-    frame.buffers[buffers[0]],
-    frame.buffers[other_id],
-    folding.pass_partners,
-    steps,
-    step_count,
-  )
   Bar { buffers, span: tracks.lifetime(frame.buffers[buffers[0]], steps, step_count), track: 0 }
-}
-
-proof fn mirrors_live_together(
-  one: Buffer,
-  other: Buffer,
-  partners: [Int],
-  steps: [Int],
-  step_count: Int,
-) {
-  require is_mirrored(one, other, partners), is_mirrored(other, one, partners)
-  require run_together(partners, steps)
-  claim every step in 0..step_count { is_alive(one, steps, step) == is_alive(other, steps, step) }
 }

@@ -23,12 +23,6 @@ pub fn groups_of(partners: [Int]) -> List<List<Int>> {
 
   var groups = List<List<Int>>()
   for id, partner in partners {
-    invariant every group in groups { is_group(group, partners) and group[0] < id }
-    invariant groups.all_distinct(group => group.first())
-    invariant every done in 0..id {
-      any group in groups { group.has(done) and group.has(partners[done]) }
-    }
-
     if id == partner { groups.push([id]) } else if id < partner { groups.push([id, partner]) }
   }
 

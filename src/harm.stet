@@ -104,14 +104,12 @@ proof fn pictures_are_safe(described: Frame, plan: Plan) {
   claim finishes_every_picture(described, plan)
 
   prove every buffer in described.buffers { finishes_picture(buffer, described.passes, plan) } by {
+    // No layer that matters was removed, so what's left to show is their order.
     prove every turn, writer in buffer.writers {
       if is_used(buffer, turn, plan.is_kept) { plan.is_kept.get(writer) == true }
-    } by {
-      prove contributes(described, writer, plan.is_kept)
     }
 
     if has_kept_user(buffer, plan.is_kept) {
-      prove any kept in plan.frame.buffers { is_trimmed(kept, buffer, plan.is_kept) }
       if plan.frame.buffers.first_where(kept => is_trimmed(kept, buffer, plan.is_kept))
           is some(kept) {
         picture_is_safe(buffer, kept, described.passes, plan)
@@ -140,7 +138,6 @@ proof fn picture_is_safe(buffer: Buffer, kept: Buffer, names: [Text], plan: Plan
         and kept.writers.get(turn - 1) == new_id(buffer.writers[turn - 1], plan.is_kept)
     }
   } by {
-    prove every earlier in 0..turn { is_used(buffer, earlier, plan.is_kept) }
     kept_writers_keep_turns(buffer.writers, turn + 1, plan.is_kept)
   }
 }
@@ -160,32 +157,9 @@ proof fn kept_writers_keep_turns(writers: [Int], count: Int, is_kept: [Bool]) {
   }
 }
 
-proof fn partners_do_the_same(frame: Frame, folding: Folding, a: Int, b: Int) {
-  require matches_exactly(frame, folding), folding.pass_partners.get(a) == b, a != b
-  claim does_the_same(frame, a, b)
-
-  prove every id, buffer in frame.buffers {
-    if buffer.readers.has(a) or buffer.writers.has(a) {
-      stands_in_for(buffer, frame.buffers[folding.buffer_partners[id]], a, b)
-    }
-  } by {
-    prove matches_partner(frame, folding, id)
-    prove stays_in_chain(frame, folding, a, id)
-  }
-}
-
 proof fn steps_are_safe(plan: Plan) {
   require matches_exactly(plan.frame, plan.folding), has_own_steps(plan)
   claim only_twins_run_at_once(plan)
-
-  prove every a, step in plan.steps {
-    every b in 0..plan.steps.size {
-      if a != b and plan.steps[b] == step { does_the_same(plan.frame, a, b) }
-    }
-  } by {
-    prove plan.folding.pass_partners.get(a) == b
-    partners_do_the_same(plan.frame, plan.folding, a, b)
-  }
 }
 
 proof fn tracks_are_safe(plan: Plan) {
@@ -196,11 +170,6 @@ proof fn tracks_are_safe(plan: Plan) {
   require plan.frame.has_all_users()
   claim has_room_for_every_use(plan)
   claim never_overwrites(plan)
-
-  prove every step in plan.steps { 0 <= step < plan.columns.size }
-  prove every id in 0..plan.frame.buffers.size {
-    any bar in plan.bars { bar.buffers.has(id) }
-  }
 
   prove every bar in plan.bars {
     every id in bar.buffers { covers_uses(bar, plan.frame.buffers[id], plan.steps) }

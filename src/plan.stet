@@ -6,22 +6,21 @@ import ./fold { Folding }
 import ./frame { Buffer, Frame, are_twins, eye_of, is_twin }
 import ./groups { groups_of, is_grouped, positions_in }
 import ./order
-import ./prune {
-  contributes, has_kept_user, is_remainder, is_trimmed, is_used, keeps_what_contributes, new_id,
-}
-import ./symmetry { matches_exactly, matches_partner, stays_in_chain }
-import ./tracks { Span, is_alive }
+import ./prune { has_kept_user, is_remainder, is_trimmed, is_used, keeps_what_contributes, new_id }
+import ./symmetry { matches_exactly }
+import ./tracks { is_alive }
 
 pub data Plan {
-  frame: Frame,         // What's left of the frame. Passes and buffers are numbered as in this.
-  is_kept: List<Bool>,  // For each of the passes that were described.
+  // What's left of the frame. Passes and buffers are numbered as in this.
+  frame: Frame,
   folding: Folding,
   steps: List<Int>,          // The step of each pass.
   columns: List<List<Int>>,  // The pass, or the folded pair, at each step.
   bars: List<Bar>,
   alive: List<Int>,  // How many buffers are alive at each step.
   crowded_step: Int,
-  is_fewest: Bool,  // Whether it's certain that no order of these columns is less crowded.
+  is_fewest: Bool,      // Whether it's certain that no order of these columns is less crowded.
+  is_kept: List<Bool>,  // For each of the passes that were described.
   removed_passes: List<Text>,
   removed_buffers: List<Text>,
 }
