@@ -1,3 +1,4 @@
+import ./frame { Buffer }
 import ./helpers { random_frame }
 import ./parse { parse }
 import ./prune { prune }
@@ -102,4 +103,33 @@ test "a frame with more passes than a word has bits" {
   frame = parse(text)
   chosen = choose(frame)
   expect play(frame, chosen.order) == 3 and chosen.is_fewest
+}
+
+// Numbers the passes 64 apart, and fills the gaps with passes that have to run last. Those draw
+// into one more output, and the first of them reads the others.
+fn spread_out(frame: Frame) -> Frame {
+  all = List.filled_by(frame.passes.size * 64, pass => pass)
+  fillers = all.filter(pass => pass % 64 != 0)
+  var buffers = frame.buffers.map(buffer => Buffer {
+    ..buffer,
+    writers: buffer.writers.map(pass => pass * 64),
+    readers: buffer.readers.map(pass => pass * 64),
+  })
+
+  for edit buffer in buffers {
+    if buffer.is_output { buffer.readers.push(fillers[0]) }
+  }
+
+  buffers.push(Buffer { name: "filled", writers: fillers, is_output: true })
+  Frame { passes: all.map(pass => "p{pass}"), buffers }
+}
+
+test "the search tells apart passes that have the same bit in different words" {
+  set_time_limit(120s)
+  for seed in 0..200 {
+    frame = prune(random_frame(seed, 6)).frame
+    at_the_end = frame.buffers.count(buffer => buffer.is_output) + 1
+    chosen = choose(spread_out(frame), effort: 1_000_000_000)
+    expect chosen.is_fewest and chosen.order.peak == max(choose(frame).order.peak, at_the_end)
+  }
 }
