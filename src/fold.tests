@@ -168,3 +168,32 @@ test "folds exactly the chains that match, whatever order their lines are in" {
     expect reasons.count(reason => reason.contains(words)) > 5
   }
 }
+
+test "every way to connect three passes to three buffers is folded if it matches, and only then" {
+  set_time_limit(120s)
+  passes = each(["a.L", "a.R", "b"], ["a.R", "b", "a.L"], ["b", "a.R", "a.L"])
+  var folded_count = 0
+  for choice in 0..3.pow(9) {
+    var text = "output z\n", rest = choice
+    for pass in passes {
+      text.add("pass {pass} writes {if pass == "b" { "z" } else { "z" + pass[1..] }}")
+      for buffer in ["x.L", "x.R", "y"] {
+        if rest % 3 > 0 {
+          text.add(" {if rest % 3 == 1 { "reads" } else { "writes" }} {buffer}")
+        }
+
+        rest /= 3
+      }
+
+      text.add("\n")
+    }
+
+    frame = parse(text + "output z.L z.R") catch _ { continue }
+    names = (frame.passes + frame.buffers.map(buffer => buffer.name)).filter(name => is_eye(name))
+    expected = names.filter(name => should_fold(frame, name))
+    expect folded_names(frame) == expected
+    if expected.has("a.L") { folded_count += 1 }
+  }
+
+  expect folded_count > 10
+}
