@@ -10,11 +10,12 @@
 1. Every kept pass comes after the passes whose output it reads or draws over. A folded pair is one
    pass here (see the open question).
 2. Two buffers share a track only if their lifetimes don't overlap, and a buffer is alive whenever a
-   pass uses it.
-3. Eye chains are folded only when their connections match exactly.
+   pass uses it. Every kept buffer is on a track, where a folded pair is one bar.
+3. Eye chains are folded only when their connections match exactly, and no other passes share a
+   step.
 4. The marked moment is the most crowded one, and folded buffers count twice toward its total.
 5. A pass is kept exactly when it writes an output, or writes something that a kept pass reads or
-   later draws over.
+   later draws over. It keeps all its connections.
 6. When the chart says that no order does better, none does.
 
 ## Other rules

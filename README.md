@@ -44,26 +44,46 @@ wrong option or a file that it can't read or write.
 
 ## How far to trust it
 
-**Proved**
-- A pass is chosen to be kept exactly when it writes an output, or writes something that a kept pass
-  reads or later draws over. Taking the others out of the frame is only tested.
-- Given when each pass runs, a buffer's lifetime is exactly from its first use to its last, or to
-  the frame's edge for an input or an output.
-- The count at each step is the number of buffers alive then, with each eye's counted separately,
-  folded or not. No step has a higher count than the one that's chosen as most crowded.
-- The packing never gives one track to two lifetimes that overlap. That each buffer is packed by its
-  own lifetime is only tested.
+The proofs start from the frame as it was read, and stop at the plan: its steps, bars and counts.
+They're the claims on `make` in src/plan.stet, and they cover every run that makes a plan.
 
-**Checked on every run,** which stops rather than draw a wrong chart
+**Proved**
+- A pass is kept exactly when it writes an output, or writes something that a kept pass reads or
+  later draws over. The plan has just those passes and the buffers that they use, with the names,
+  inputs, outputs, connections and drawing order that were described.
+- A buffer's lifetime is exactly from its first use to its last, or to the frame's edge for an input
+  or an output.
+- The count at each step is the number of buffers alive then, with each eye's counted separately,
+  folded or not. The step that's chosen as most crowded is the first with the highest count.
+
+**Checked on every run,** which stops rather than draw a wrong chart. It's proved that no plan gets
+past the checks unless these hold.
+- Each step is given one place in the order.
 - Every pass that's kept comes after the passes whose output it reads or draws over. The exception
   is the two eyes of one folded pass, which run at once even if both write a shared buffer.
-- Swapping the folded eyes leaves every connection as it was.
+- Only twins are folded, such as `light.L` and `light.R`, and only as whole chains in which neither
+  eye uses the other's buffers. Swapping the folded eyes leaves every connection, input and output
+  as it was, and folding doesn't change which pass draws over which, with that same exception.
+
+**Proved, given those checks**
+- Each output, and each pass that runs, gets the picture that was described, with no layer missing
+  or out of order, again with that exception.
+- Every kept pass is in one step. Two share a step only if they're folded twins, and with
+  `--no-fold` none do.
+- Every kept buffer is in one bar on a track, by itself or with its folded twin. The bar covers
+  exactly that buffer's lifetime, and in a folded pair, each eye's.
+- Buffers in different bars on one track are never alive at the same step.
 
 **Only tested,** mostly against slow, plain models on random frames
 - Reading the description, and refusing passes that wait in a circle.
-- That every matching chain is folded.
-- That no more tracks are used than needed.
+- That every description which is accepted gets a plan, and isn't stopped by a check.
+- That every matching chain is folded, and the reason that's given for one that isn't.
+- That no more tracks are used than needed, and none is skipped.
 - The order's quality. The chart says "No order of these steps needs fewer" only when the search has
   ruled out all the others, as it usually can for a few dozen passes. Otherwise it says that this is
-  the fewest found. Frames of several thousand passes get a quick order, with no search.
-- The picture. A script reads the SVG back, and checks the rules on its bars, dots and numbers.
+  the fewest found. Frames of several thousand passes get a quick order, with no search. The
+  sentence is tested against all orders of the steps, folded and unfolded, on frames of up to about
+  100 steps, and on small frames whose search is cut short. Each run also checks that the search
+  counted the same peak as the chart shows.
+- The picture and the text. A script reads the SVG back, and checks the rules on its bars, dots and
+  numbers. The text is tested on examples.
