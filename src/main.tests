@@ -72,6 +72,14 @@ test "a failure has a message and an exit code, and leaves files alone" with sce
   })
 }
 
+test "the chart isn't saved over a description that came by standard input" with scenarios {
+  with_tool(() => {
+    expect run_command("-o in", input: stereo)
+      == refusal(2, "--out would overwrite the frame's description (see --help)")
+    expect read_file("in") == stereo
+  })
+}
+
 fn expect_plan(description: Str, expected: Str) {
   with_tool(() => {
     expect run_command("--text", input: description) == CommandResult { stdout: expected }
