@@ -17,16 +17,25 @@ data Options {
 
 Options is cli.Cli { file as "FILE", out as "-o --out" }
 
+// Whether saving to `out` would replace the description. One that came by a pipe or by standard
+// input has no name, so its file can only be told by what it holds.
+fn would_overwrite(out: Path, source: Path?, description: [u8]) -> Bool {
+  if source is some(from) and io.is_same_file(from, out) { return true }
+  stat = io.stat(out) else return false
+  stat.kind == :file and stat.size == description.size and io.read(out) == description
+}
+
 fn run(options: Options) {
   source = options.file?.path()
   out = options.out?.path()
-  if source is some(from) and out is some(to) and io.is_same_file(from, to) {
+  bytes = io.reader_or_stdin(source).read_all()
+  text = bytes.utf8() else fail parse.Mistake { line: none, message: "the description isn't UTF-8" }
+  described = parse.parse(text)
+  if out is some(to) and would_overwrite(to, source, bytes) {
     fail cli.invalid("passchart", "--out would overwrite the frame's description")
   }
 
-  bytes = io.reader_or_stdin(source).read_all()
-  text = bytes.utf8() else fail parse.Mistake { line: none, message: "the description isn't UTF-8" }
-  planned = plan.make(parse.parse(text), not options.no_fold)
+  planned = plan.make(described, not options.no_fold)
   output = if options.text { wording.as_text(planned) } else { chart.draw(planned) }
   io.save_or_print(out, add => add(output))
 }
