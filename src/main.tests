@@ -242,6 +242,31 @@ test "passes that only draw over each other all go" with scenarios {
     """)
 }
 
+test "an eye that draws over the other one comes after it" with scenarios {
+  description = """
+    pass opaque.L writes color.L depth
+    pass opaque.R writes color.R depth
+    output color.L color.R
+    """
+  expect_plan(description, """
+    Headset frame
+    2 passes in 2 steps, 3 buffers on 3 tracks.
+    Most crowded: 3 buffers alive at step 2, opaque.R. No order of these steps needs fewer.
+
+    step  alive  pass
+       1      2  opaque.L
+       2      3  opaque.R
+
+    track  from  to  buffer
+        1     1   2  color.L
+        2     1   2  depth
+        3     2   2  color.R
+
+    Not folded (opaque): opaque.R draws over opaque.L in depth.
+
+    """)
+}
+
 test "a pass can't read what it draws over" with scenarios {
   with_tool(() => {
     input = "pass prepass writes depth\npass opaque reads depth writes color depth\noutput color\n"
