@@ -93,15 +93,13 @@ fn other_eye(name: Str) -> Text {
 fn is_eye(name: Str) -> Bool { other_eye(name) != name }
 
 // Whether swapping a chain's eyes leaves each of two passes that draw into a buffer on the same
-// side of the other. That isn't asked of twins, which will run at once.
+// side of the other.
 fn keeps_layers(frame: Frame, chain: Set<Text>) -> Bool {
   var layers = Set<List<Text>>()
   for buffer in frame.buffers {
     writers = buffer.writers.map(pass => frame.passes[pass])
     for turn, under in writers {
-      for over in writers[turn + 1..] {
-        if over != other_eye(under) { layers.add([buffer.name, under, over]) }
-      }
+      for over in writers[turn + 1..] { layers.add([buffer.name, under, over]) }
     }
   }
 

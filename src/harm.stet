@@ -8,10 +8,10 @@ spec fn step_of(plan: Plan, pass: Int) -> Int? { plan.steps.get(try new_id(pass,
 // Each output, and each pass that runs, gets the picture that was described, with no layer missing
 // or out of order.
 spec fn finishes_every_picture(described: Frame, plan: Plan) -> Bool {
-  every buffer in described.buffers { finishes_picture(buffer, described.passes, plan) }
+  every buffer in described.buffers { finishes_picture(buffer, plan) }
 }
 
-spec fn finishes_picture(buffer: Buffer, names: [Text], plan: Plan) -> Bool {
+spec fn finishes_picture(buffer: Buffer, plan: Plan) -> Bool {
   (every writer in buffer.writers { step_of(plan, writer) is not none or not buffer.is_output })
     and (every writer in buffer.writers {
       every reader in buffer.readers {
@@ -20,13 +20,7 @@ spec fn finishes_picture(buffer: Buffer, names: [Text], plan: Plan) -> Bool {
     })
     and every turn in 1..buffer.writers.size {
       (under, over) = (buffer.writers[turn - 1], buffer.writers[turn])
-      step_of(plan, over) is none
-        or may_draw_over(
-          step_of(plan, under),
-          step_of(plan, over),
-          names.get(under),
-          names.get(over),
-        )
+      step_of(plan, over) is none or is_earlier(step_of(plan, under), step_of(plan, over))
     }
 }
 
@@ -98,12 +92,12 @@ proof fn pictures_are_safe(described: Frame, plan: Plan) {
   require is_remainder(plan.frame, described, plan.is_kept),
     plan.steps.size == plan.frame.passes.size
   require every buffer in plan.frame.buffers {
-    reads_after_writes(buffer, plan.steps) and draws_in_order(buffer, plan.frame.passes, plan.steps)
+    reads_after_writes(buffer, plan.steps) and draws_in_order(buffer, plan.steps)
   }
 
   claim finishes_every_picture(described, plan)
 
-  prove every buffer in described.buffers { finishes_picture(buffer, described.passes, plan) } by {
+  prove every buffer in described.buffers { finishes_picture(buffer, plan) } by {
     // No layer that matters was removed, so what's left to show is their order.
     prove every turn, writer in buffer.writers {
       if is_used(buffer, turn, plan.is_kept) { plan.is_kept.get(writer) == true }
@@ -112,25 +106,24 @@ proof fn pictures_are_safe(described: Frame, plan: Plan) {
     if has_kept_user(buffer, plan.is_kept) {
       if plan.frame.buffers.first_where(kept => is_trimmed(kept, buffer, plan.is_kept))
           is some(kept) {
-        picture_is_safe(buffer, kept, described.passes, plan)
+        picture_is_safe(buffer, kept, plan)
       }
     }
   }
 }
 
-proof fn picture_is_safe(buffer: Buffer, kept: Buffer, names: [Text], plan: Plan) {
-  require is_trimmed(kept, buffer, plan.is_kept), names.size == plan.is_kept.size
-  require plan.steps.size == plan.frame.passes.size
-  require every pass, name in names {
-    if new_id(pass, plan.is_kept) is some(id) { plan.frame.passes.get(id) == name }
+proof fn picture_is_safe(buffer: Buffer, kept: Buffer, plan: Plan) {
+  require is_trimmed(kept, buffer, plan.is_kept)
+  require every pass in buffer.writers {
+    if new_id(pass, plan.is_kept) is some(id) { 0 <= id < plan.steps.size }
   }
 
   require every turn, writer in buffer.writers {
     if is_used(buffer, turn, plan.is_kept) { plan.is_kept.get(writer) == true }
   }
 
-  require reads_after_writes(kept, plan.steps), draws_in_order(kept, plan.frame.passes, plan.steps)
-  claim finishes_picture(buffer, names, plan)
+  require reads_after_writes(kept, plan.steps), draws_in_order(kept, plan.steps)
+  claim finishes_picture(buffer, plan)
 
   prove every turn in 1..buffer.writers.size {
     if plan.is_kept.get(buffer.writers[turn]) == true {

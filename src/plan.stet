@@ -52,8 +52,7 @@ pub fn make(described: Frame, should_fold: Bool, effort: Int = order.default_eff
   claim is_remainder(result.frame, described, result.is_kept)
 
   claim every buffer in result.frame.buffers {
-    reads_after_writes(buffer, result.steps)
-      and draws_in_order(buffer, result.frame.passes, result.steps)
+    reads_after_writes(buffer, result.steps) and draws_in_order(buffer, result.steps)
   }
 
   claim finishes_every_picture(described, result) by { pictures_are_safe(described, result) }
@@ -119,24 +118,14 @@ spec fn reads_after_writes(buffer: Buffer, steps: [Int]) -> Bool {
   }
 }
 
-// Whether each writer runs after the one listed before it. A pass's two eyes may run at once.
-spec fn draws_in_order(buffer: Buffer, names: [Text], steps: [Int]) -> Bool {
+// Whether each writer runs after the one listed before it.
+spec fn draws_in_order(buffer: Buffer, steps: [Int]) -> Bool {
   every turn in 1..buffer.writers.size {
-    (under, over) = (buffer.writers[turn - 1], buffer.writers[turn])
-    may_draw_over(steps.get(under), steps.get(over), names.get(under), names.get(over))
+    is_earlier(steps.get(buffer.writers[turn - 1]), steps.get(buffer.writers[turn]))
   }
 }
 
 spec fn is_earlier(one: Int?, other: Int?) -> Bool { one is some(a) and other is some(b) and a < b }
-
-spec fn may_draw_over(under: Int?, over: Int?, under_name: Text?, over_name: Text?) -> Bool {
-  is_earlier(under, over)
-    or (under is not none
-      and under == over
-      and under_name is some(a)
-      and over_name is some(b)
-      and are_twins(a, b))
-}
 
 fn is_written_before_read(buffer: Buffer, steps: [Int]) -> Bool {
   claim result == reads_after_writes(buffer, steps)
@@ -147,7 +136,7 @@ fn is_written_before_read(buffer: Buffer, steps: [Int]) -> Bool {
 }
 
 fn is_drawn_in_order(buffer: Buffer, names: [Text], steps: [Int]) -> Bool {
-  claim if result { draws_in_order(buffer, names, steps) }
+  claim if result { draws_in_order(buffer, steps) }
 
   for at in 1..buffer.writers.size {
     (under, over) = (buffer.writers[at - 1], buffer.writers[at])

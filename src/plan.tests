@@ -43,7 +43,8 @@ test "each pass runs once, and writers keep their order" (seed: u32, should_fold
     == List.filled_by(plan.frame.passes.size, pass => pass)
   for step, passes in plan.columns { expect passes.all(pass => plan.steps[pass] == step) }
   for buffer in plan.frame.buffers {
-    expect buffer.writers.map(pass => plan.steps[pass]).is_sorted()
+    steps = buffer.writers.map(pass => plan.steps[pass])
+    expect steps.is_sorted() and Set.of(steps).size == steps.size
   }
 }
 
@@ -121,7 +122,7 @@ fn Plan.earlier_steps(self) -> List<u64> {
   for buffer in @frame.buffers {
     for turn, writer in buffer.writers {
       for pass in buffer.writers[turn + 1..] + buffer.readers {
-        if @steps[pass] != @steps[writer] { earlier[@steps[pass]] |= bits_of([@steps[writer]]) }
+        earlier[@steps[pass]] |= bits_of([@steps[writer]])
       }
     }
   }

@@ -27,13 +27,9 @@ pub spec fn is_mirrored(buffer: Buffer, other: Buffer, partners: [Int]) -> Bool 
 }
 
 // Whether each writer's partner takes the same turn in `other`. If a buffer isn't folded, `other`
-// is itself, and two partners may draw into it so long as nothing comes between them.
-pub spec fn keeps_turns(buffer: Buffer, other: Buffer, partners: [Int], is_folded: Bool) -> Bool {
-  every turn, writer in buffer.writers {
-    partner = partner_of(partners, writer)
-    is_beside = other.writers.get(turn - 1) == partner or other.writers.get(turn + 1) == partner
-    other.writers.get(turn) == partner or (is_beside and not is_folded)
-  }
+// is itself, so none of its writers is folded either.
+pub spec fn keeps_turns(buffer: Buffer, other: Buffer, partners: [Int]) -> Bool {
+  every turn, writer in buffer.writers { other.writers.get(turn) == partner_of(partners, writer) }
 }
 
 // Whether an eye's pass and an eye's buffer that it uses are both left apart, or else are both
@@ -51,7 +47,7 @@ pub spec fn matches_partner(frame: Frame, folding: Folding, id: Int) -> Bool {
   (some(buffer), some(other)) =
     (frame.buffers.get(id), frame.buffers.get(other_id)) else return false
   is_mirrored(buffer, other, folding.pass_partners)
-    and keeps_turns(buffer, other, folding.pass_partners, other_id != id)
+    and keeps_turns(buffer, other, folding.pass_partners)
     and every pass in buffer.writers + buffer.readers { stays_in_chain(frame, folding, pass, id) }
 }
 
@@ -110,7 +106,7 @@ fn has_same_readers(buffer: Buffer, other: Buffer, partners: [Int]) -> Bool {
 }
 
 fn has_same_writers(buffer: Buffer, other: Buffer, partners: [Int], is_folded: Bool) -> Bool {
-  claim result == keeps_turns(buffer, other, partners, is_folded)
+  claim result == keeps_turns(buffer, other, partners)
 
   for turn, writer in buffer.writers {
     partner = partners[writer]
