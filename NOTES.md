@@ -1,14 +1,14 @@
 # Notes
 
 ## Open questions about the spec
-- **May two eyes fold if both write one shared buffer?** With `warp.L writes panel` and then
-  `warp.R writes panel`, the right eye draws over the left, which says that it comes after. But
-  folded eyes run at once. We fold them, so long as no other pass writes the buffer between them.
-  The other reading would keep the whole chain apart whenever it ends in a side-by-side target.
+- **Should a side-by-side target be an exception to rule 1?** With `warp.L writes panel` and then
+  `warp.R writes panel`, the right eye draws over the left, so it comes after, and their whole chain
+  stays apart. Naming the halves `panel.L` and `panel.R` lets it fold, but they count as two. The
+  other way is to fold such eyes, which would also run them at once where they take turns with one
+  depth buffer, since a description can't tell the two apart.
 
 ## Rules that must always hold
-1. Every kept pass comes after the passes whose output it reads or draws over. A folded pair is one
-   pass here (see the open question).
+1. Every kept pass comes after the passes whose output it reads or draws over.
 2. Two buffers share a track only if their lifetimes don't overlap, and a buffer is alive whenever a
    pass uses it. Every kept buffer is on a track, where a folded pair is one bar.
 3. Eye chains are folded only when their connections match exactly, and no other passes share a
@@ -29,7 +29,7 @@
   that no kept pass reads is removed.
 - Passes are removed before chains are compared, so a leftover debugging pass doesn't stop a fold.
 - A chain isn't folded if one eye reads or writes the other's buffer, if only one eye's buffer is an
-  input or an output, or if folding would change which pass draws over which.
+  input or an output, or if the eyes draw in different orders.
 - A folded pair of buffers takes one track, drawn twice as thick. So there can be fewer tracks than
   buffers alive.
 - Among equally crowded orders, the search prefers shorter lifetimes. The same description always

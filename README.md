@@ -41,6 +41,8 @@ wrong option or a file that it can't read or write.
   for another reason.
 - A *chain* is the eye passes and eye buffers that are connected without going through anything
   shared. It's folded whole or not at all, and the chart says why one wasn't.
+- If both eyes of a pass write one shared buffer, the second draws over the first, so their chain
+  isn't folded. For a side-by-side target, name the halves, as in `panel.L` and `panel.R`.
 
 ## How far to trust it
 
@@ -59,15 +61,14 @@ They're the claims on `make` in src/plan.stet, and they cover every run that mak
 **Checked on every run,** which stops rather than draw a wrong chart. It's proved that no plan gets
 past the checks unless these hold.
 - Each step is given one place in the order.
-- Every pass that's kept comes after the passes whose output it reads or draws over. The exception
-  is the two eyes of one folded pass, which run at once even if both write a shared buffer.
+- Every pass that's kept comes after the passes whose output it reads or draws over.
 - Only twins are folded, such as `light.L` and `light.R`, and only as whole chains in which neither
   eye uses the other's buffers. Swapping the folded eyes leaves every connection, input and output
-  as it was, and folding doesn't change which pass draws over which, with that same exception.
+  as it was, and folding doesn't change which pass draws over which.
 
 **Proved, given those checks**
 - Each output, and each pass that runs, gets the picture that was described, with no layer missing
-  or out of order, again with that exception.
+  or out of order.
 - Every kept pass is in one step. Two share a step only if they're folded twins, and with
   `--no-fold` none do.
 - Every kept buffer is in one bar on a track, by itself or with its folded twin. The bar covers

@@ -165,7 +165,7 @@ fn unmatched_buffers(frame: Frame, nodes: [Node]) -> List<Mismatch> {
     } else if buffer.is_output and not twin.is_output {
       found.push(Mismatch { node, reason: "{buffer.name} is an output, but {twin.name} isn't" })
     } else if twin_node == node {
-      found.append(separated_writers(nodes, buffer.name, buffer.writers))
+      found.append(overdrawn_twins(nodes, buffer.name, buffer.writers))
     } else if buffer.writers.filter_map(pass => nodes[pass].twin) != twin.writers {
       reason = "{buffer.name} and {twin.name} are drawn in different orders"
       found.push(Mismatch { node, reason })
@@ -175,15 +175,17 @@ fn unmatched_buffers(frame: Frame, nodes: [Node]) -> List<Mismatch> {
   found
 }
 
-// Twins that both write a shared buffer can only run at once if no pass draws between them.
-fn separated_writers(nodes: [Node], buffer: Str, writers: [Int]) -> List<Mismatch> {
-  var found = List<Mismatch>()
-  for at, writer in writers {
-    twin = nodes[writer].twin else continue
-    if twin != writer and writers.get(at - 1) != twin and writers.get(at + 1) != twin {
-      pair = "{nodes[writer].name} and {nodes[twin].name}"
-      found.push(Mismatch { node: writer, reason: "another pass writes {buffer} between {pair}" })
+// If twins both write a shared buffer, the later one relies on the earlier, so they can't run at
+// once.
+fn overdrawn_twins(nodes: [Node], buffer: Str, writers: [Int]) -> List<Mismatch> {
+  var found = List<Mismatch>(), earlier = Set<Int>()
+  for writer in writers {
+    if nodes[writer].twin is some(twin) and earlier.has(twin) {
+      reason = "{nodes[writer].name} draws over {nodes[twin].name} in {buffer}"
+      found.push(Mismatch { node: writer, reason })
     }
+
+    earlier.add(writer)
   }
 
   found

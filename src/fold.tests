@@ -67,9 +67,14 @@ test "a fold never changes which pass draws over which" {
     """)
     == "x.L and x.R are drawn in different orders"
   expect reason_for("pass a.L writes x\npass b writes x\npass a.R writes x\noutput x")
-    == "another pass writes x between a.L and a.R"
-  expect folded_names(parse("pass a.R writes x\npass a.L writes x\npass b writes x\noutput x"))
-    == ["a.R", "a.L"]
+    == "a.R draws over a.L in x"
+  expect reason_for("pass a.R writes x\npass a.L writes x\npass b writes x\noutput x")
+    == "a.L draws over a.R in x"
+}
+
+test "a side-by-side target folds if each half has its own name" {
+  frame = parse("pass warp.L writes panel.L\npass warp.R writes panel.R\noutput panel.L panel.R")
+  expect folded_names(frame) == ["warp.L", "warp.R", "panel.L", "panel.R"]
 }
 
 test "a mismatch in one chain doesn't stop another" {
@@ -162,7 +167,7 @@ test "folds exactly the chains that match, whatever order their lines are in" {
   }
 
   expect folded_count > 500
-  for words in ["different orders", "between", "no matching"] {
+  for words in ["different orders", "draws over", "no matching"] {
     expect reasons.count(reason => reason.contains(words)) > 5
   }
 }

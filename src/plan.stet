@@ -3,7 +3,7 @@ part harm
 
 import ./bars { Bar, are_apart, pack_bars, spans_lifetimes }
 import ./fold { Folding }
-import ./frame { Buffer, Frame, are_twins, eye_of, is_twin }
+import ./frame { Buffer, Frame, are_twins, eye_of }
 import ./groups { groups_of, is_grouped, positions_in }
 import ./order
 import ./prune { has_kept_user, is_remainder, is_trimmed, is_used, keeps_what_contributes, new_id }
@@ -87,7 +87,7 @@ pub fn make(described: Frame, should_fold: Bool, effort: Int = order.default_eff
     panic("a pass was ordered before one whose output it reads")
   }
 
-  if not frame.buffers.all(buffer => is_drawn_in_order(buffer, frame.passes, steps)) {
+  if not frame.buffers.all(buffer => is_drawn_in_order(buffer, steps)) {
     panic("a pass wasn't ordered after one that it draws over")
   }
 
@@ -135,13 +135,11 @@ fn is_written_before_read(buffer: Buffer, steps: [Int]) -> Bool {
   last_write < first_read
 }
 
-fn is_drawn_in_order(buffer: Buffer, names: [Text], steps: [Int]) -> Bool {
+fn is_drawn_in_order(buffer: Buffer, steps: [Int]) -> Bool {
   claim if result { draws_in_order(buffer, steps) }
 
-  for at in 1..buffer.writers.size {
-    (under, over) = (buffer.writers[at - 1], buffer.writers[at])
-    are_folded = steps[under] == steps[over] and is_twin(names[under], names[over])
-    if not (steps[under] < steps[over] or are_folded) { return false }
+  for turn in 1..buffer.writers.size {
+    if steps[buffer.writers[turn - 1]] >= steps[buffer.writers[turn]] { return false }
   }
 
   true
@@ -154,7 +152,7 @@ fn merge_passes(frame: Frame, groups: [List<Int>], group_of: [Int]) -> Frame {
     passes: groups.map(passes => frame.passes[passes[0]]),
     buffers: frame.buffers.map(buffer => Buffer {
       ..buffer,
-      writers: Set.of(buffer.writers.map(pass => group_of[pass])).keys(),
+      writers: buffer.writers.map(pass => group_of[pass]),
       readers: Set.of(buffer.readers.map(pass => group_of[pass])).keys(),
     }),
   }

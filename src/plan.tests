@@ -30,11 +30,11 @@ test "without folding, one eye is finished before the other begins" {
   expect plan.alive == [1, 2, 2, 3, 3] and plan.crowded_step == 3
 }
 
-test "the run-time check only lets a pass's two eyes draw into a buffer at once" {
+test "the run-time check lets no two passes draw into a buffer at once, or out of order" {
   frame = parse("pass clear writes x\npass a.L writes x\npass a.R writes x\noutput x")
   buffer = frame.buffers[0]
-  expect make(frame, true).steps == [0, 1, 1] and make(frame, false).steps == [0, 1, 2]
-  expect not is_drawn_in_order(buffer, frame.passes, each([1, 0, 0], [0, 0, 1], [0, 2, 1]))
+  expect make(frame, each(true, false)).steps == [0, 1, 2]
+  expect not is_drawn_in_order(buffer, each([0, 1, 1], [1, 0, 0], [0, 0, 1], [0, 2, 1]))
 }
 
 test "each pass runs once, and writers keep their order" (seed: u32, should_fold: Bool) {

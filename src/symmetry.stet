@@ -93,7 +93,7 @@ fn is_like_partner(frame: Frame, folding: Folding, id: Int) -> Bool {
   buffer.is_input == other.is_input
     and buffer.is_output == other.is_output
     and has_same_readers(buffer, other, partners)
-    and has_same_writers(buffer, other, partners, other_id != id)
+    and has_same_writers(buffer, other, partners)
     and buffer.users().all(pass => is_in_own_chain(frame, folding, pass, id))
 }
 
@@ -105,19 +105,10 @@ fn has_same_readers(buffer: Buffer, other: Buffer, partners: [Int]) -> Bool {
   buffer.readers.map(pass => partners[pass]).sorted() == other.readers
 }
 
-fn has_same_writers(buffer: Buffer, other: Buffer, partners: [Int], is_folded: Bool) -> Bool {
-  claim result == keeps_turns(buffer, other, partners)
+fn has_same_writers(buffer: Buffer, other: Buffer, partners: [Int]) -> Bool {
+  claim if result { keeps_turns(buffer, other, partners) }
 
-  for turn, writer in buffer.writers {
-    partner = partners[writer]
-    if other.writers.get(turn) == partner { continue }
-    if is_folded { return false }
-    if other.writers.get(turn - 1) != partner and other.writers.get(turn + 1) != partner {
-      return false
-    }
-  }
-
-  true
+  buffer.writers.map(pass => partners[pass]) == other.writers
 }
 
 fn is_in_own_chain(frame: Frame, folding: Folding, pass: Int, id: Int) -> Bool {

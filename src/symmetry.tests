@@ -20,7 +20,7 @@ fn may_fold(description: Str, pairs: Str) -> Bool {
 }
 
 test "only twins may be partners, however alike others are" {
-  passes = "pass a.L writes x\npass a.R writes x\npass b.L writes x\npass b writes x\noutput x"
+  passes = "pass a.L\npass a.R\npass b.L\npass b\npass c writes x\noutput x"
   expect may_fold(passes, "a.L+a.R")
   expect not may_fold(passes, each("a.R+b.L", "b.L+b"))
   buffers = "pass a writes x.L x.R y.R y z\noutput x.L x.R y.R y z"
@@ -41,8 +41,8 @@ test "folded buffers have to be drawn in the same order" {
   expect not may_fold(left + "pass b.R writes x.R\npass a.R writes x.R", pairs)
 }
 
-test "nothing may draw between two partners" {
-  expect may_fold("pass a.R writes x\npass a.L writes x\npass b writes x\noutput x", "a.L+a.R")
+test "partners can't draw into one buffer" {
+  expect not may_fold("pass a.R writes x\npass a.L writes x\npass b writes x\noutput x", "a.L+a.R")
   expect not may_fold("pass a.L writes x\npass b writes x\npass a.R writes x\noutput x", "a.L+a.R")
 }
 
