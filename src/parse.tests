@@ -49,6 +49,11 @@ test "a mistake in a line is named" {
     == "1: this line has a control character"
 }
 
+test "a stray carriage return doesn't hide a pass in a comment" {
+  expect mistake_in("output x\npass sky writes x\n# The hands.\rpass hands writes x\n")
+    == "3: this line has a control character"
+}
+
 test "a frame that can't be drawn is refused" {
   expect mistake_in(each("", "pass a writes x"))
     == "the frame has no output, so add a line `output BUFFER`"
