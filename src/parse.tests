@@ -54,6 +54,28 @@ test "a stray carriage return doesn't hide a pass in a comment" {
     == "3: this line has a control character"
 }
 
+test "whatever Unicode takes for the end of a line is read as one, or is refused" {
+  lines = [
+    "# A hall.",
+    "frame Hall",
+    "output x  # The panel.",
+    "pass sky writes x #",
+    "pass hands writes x",
+    "",
+  ]
+  ending = each("\r\n", "\r", "\u{b}", "\u{c}", "\u{85}", "\u{2028}", "\u{2029}")
+  at = each(1..lines.size)
+  frame = parse(lines[..at].join("\n") + ending + lines[at..].join("\n")) catch mistake {
+    expect ending != "\r\n" and mistake.line == at
+    return
+  }
+
+  expect frame == parse(lines.join("\n"))
+}
+
+// A comment is never shown, so it may have direction marks, for instance.
+expect mistake_in("pass a writes x  # \u{5d0}\u{200f}\t\u{1b}\noutput x") == "accepted"
+
 test "a frame that can't be drawn is refused" {
   expect mistake_in(each("", "pass a writes x"))
     == "the frame has no output, so add a line `output BUFFER`"
