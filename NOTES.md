@@ -39,6 +39,7 @@
   reads and writes one buffer or names it twice, two passes with one name, writing an input, and
   reading a buffer that's neither written nor an input. So is a frame with no output, or with one
   that no pass writes.
+- Lines end in LF or CR LF. Any other line break is refused, even in the middle of a comment.
 - The first mistake is reported, with its line where it has one, and nothing is written.
 - `--out` can't name the description's own file, or any that holds just the same text, since a
   description that's piped in has no name. It replaces any other file.

@@ -19,7 +19,7 @@ pub fn parse(text: Str) -> Frame {
   var parser = Parser {}
   for index, line in text.trim_prefix("\u{feff}").lines() {
     parser.line = index + 1
-    parser.read_line(line.cut('#').0)
+    parser.read_line(line)
   }
 
   for id in 0..parser.frame.buffers.size { parser.check_buffer(id) }
@@ -43,9 +43,20 @@ fn is_unprintable(c: Char) -> Bool {
   c != '\t' and (c.is_unsafe_to_print() or c is '\u{fffe}' | '\u{ffff}')
 }
 
+// Whether an editor may show part of the comment as a line of its own.
+fn hides_a_line(comment: Str) -> Bool {
+  comment.trim_end()
+    .char_list()
+    .any(c => c is '\r' | '\u{b}' | '\u{c}' | '\u{85}' | '\u{2028}' | '\u{2029}')
+}
+
 fn Parser.read_line(edit self, line: Str) {
-  if line.char_list().any(is_unprintable) { fail @mistake("this line has a control character") }
-  words = unicode.split_where(line, c => c == ',' or c.is_space()).filter(word => word != "")
+  (statement, comment) = line.cut('#')
+  if statement.char_list().any(is_unprintable) or hides_a_line(comment else "") {
+    fail @mistake("this line has a control character")
+  }
+
+  words = unicode.split_where(statement, c => c == ',' or c.is_space()).filter(word => word != "")
   keyword = words.first() else return
   if words.size == 1 and keyword is "frame" | "input" | "output" | "pass" {
     fail @mistake("`{keyword}` needs a name after it")
@@ -54,7 +65,7 @@ fn Parser.read_line(edit self, line: Str) {
   match keyword {
     "frame" => {
       if @frame.title is not none { fail @mistake("the frame already has a title") }
-      @frame.title = unicode.trim(line.replace("\t", " ").cut_text("frame").1 else "")
+      @frame.title = unicode.trim(statement.replace("\t", " ").cut_text("frame").1 else "")
     }
     "input" => for name in words[1..] { @frame.buffers[@buffer_id(name)].is_input = true }
     "output" => for name in words[1..] { @frame.buffers[@buffer_id(name)].is_output = true }

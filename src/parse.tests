@@ -75,6 +75,7 @@ test "whatever Unicode takes for the end of a line is read as one, or is refused
 
 // A comment is never shown, so it may have direction marks, for instance.
 expect mistake_in("pass a writes x  # \u{5d0}\u{200f}\t\u{1b}\noutput x") == "accepted"
+expect mistake_in("pass a writes x\noutput x\n# The end.\r") == "accepted"
 
 test "a frame that can't be drawn is refused" {
   expect mistake_in(each("", "pass a writes x"))
