@@ -10,7 +10,7 @@ pub data Bar { buffers: List<Int>, span: Span, track: Int }
 
 // Whether the bar covers just the steps at which its buffer is alive, and that goes for both eyes'.
 pub spec fn spans_lifetimes(bar: Bar, frame: Frame, steps: [Int], step_count: Int) -> Bool {
-  every id in bar.buffers {
+  bar.span.is_within(step_count) and every id in bar.buffers {
     frame.buffers.get(id) is some(buffer)
       and every step in 0..step_count { bar.span.covers(step) == is_alive(buffer, steps, step) }
   }
@@ -31,6 +31,7 @@ pub spec fn run_together(partners: [Int], steps: [Int]) -> Bool {
 
 pub fn pack_bars(frame: Frame, folding: Folding, steps: [Int], step_count: Size) -> List<Bar> {
   proved require matches_exactly(frame, folding) and run_together(folding.pass_partners, steps)
+  proved require every step in steps { 0 <= step < step_count }
   claim is_grouped(result.map(bar => bar.buffers), folding.buffer_partners)
   claim every bar in result {
     bar.track >= 0 and spans_lifetimes(bar, frame, steps, step_count)
@@ -68,6 +69,7 @@ fn place_on_tracks(edit bars: List<Bar>) {
 // Folded buffers are used at the same steps, so either one's lifetime stands for both.
 fn bar_for(buffers: [Int], frame: Frame, folding: Folding, steps: [Int], step_count: Size) -> Bar {
   proved require matches_exactly(frame, folding) and run_together(folding.pass_partners, steps)
+  proved require every step in steps { 0 <= step < step_count }
   proved require is_group(buffers, folding.buffer_partners)
   claim result.buffers == buffers and spans_lifetimes(result, frame, steps, step_count)
 

@@ -9,6 +9,8 @@ pub data Span { first: Int, last: Int } where first <= last
 
 pub fn Span.covers(self, step: Int) -> Bool { @first <= step <= @last }
 
+pub spec fn Span.is_within(self, step_count: Int) -> Bool { 0 <= @first and @last < step_count }
+
 // A buffer is alive from its first use to its last. An input is there from the start, and an output
 // stays to the end.
 pub spec fn is_alive(buffer: Buffer, steps: [Int], step: Int) -> Bool {
@@ -21,6 +23,7 @@ pub spec fn is_alive(buffer: Buffer, steps: [Int], step: Int) -> Bool {
 
 pub fn lifetime(buffer: Buffer, steps: [Int], step_count: Size) -> Span {
   claim every step in 0..step_count { result.covers(step) == is_alive(buffer, steps, step) }
+  claim if (every step in steps { 0 <= step < step_count }) { result.is_within(step_count) }
 
   uses = buffer.users().map(pass => steps[pass])
   (some(first), some(last)) = (uses.min(), uses.max()) else panic("unused buffers were removed")
