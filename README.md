@@ -52,7 +52,8 @@ They're the claims on `make` in src/plan.stet, and they cover every run that mak
 **Proved**
 - A pass is kept exactly when it writes an output, or writes something that a kept pass reads or
   later draws over. The plan has just those passes and the buffers that they use, with the names,
-  inputs, outputs, connections and drawing order that were described.
+  inputs, outputs, connections and drawing order that were described. It lists just the other
+  passes and buffers as removed.
 - A buffer's lifetime is exactly from its first use to its last, or to the frame's edge for an input
   or an output.
 - The count at each step is the number of buffers alive then, with each eye's counted separately,

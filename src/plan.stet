@@ -6,7 +6,10 @@ import ./fold { Folding }
 import ./frame { Buffer, Frame, are_twins, eye_of }
 import ./groups { groups_of, is_grouped, positions_in }
 import ./order
-import ./prune { has_kept_user, is_remainder, is_trimmed, is_used, keeps_what_contributes, new_id }
+import ./prune {
+  has_kept_user, is_remainder, is_trimmed, is_used, keeps_what_contributes, new_id, unkept_passes,
+  unused_buffers,
+}
 import ./symmetry { matches_exactly }
 import ./tracks { is_alive }
 
@@ -50,6 +53,8 @@ pub fn make(described: Frame, should_fold: Bool, effort: Int = order.default_eff
   // The plan's frame is the one described, less just the passes that contribute nothing.
   claim keeps_what_contributes(described, result.is_kept)
   claim is_remainder(result.frame, described, result.is_kept)
+  claim result.removed_passes == unkept_passes(described, result.is_kept)
+  claim result.removed_buffers == unused_buffers(described, result.is_kept)
 
   claim every buffer in result.frame.buffers {
     reads_after_writes(buffer, result.steps) and draws_in_order(buffer, result.steps)

@@ -57,6 +57,16 @@ pub spec fn is_remainder(kept: Frame, frame: Frame, is_kept: [Bool]) -> Bool {
     and every at, buffer in used { is_trimmed(kept.buffers[at], buffer, is_kept) }
 }
 
+pub spec fn unkept_passes(frame: Frame, is_kept: [Bool]) -> List<Text> {
+  range_list(0, frame.passes.size)
+    .filter(pass => is_kept.get(pass) != true)
+    .map(pass => frame.passes[pass])
+}
+
+pub spec fn unused_buffers(frame: Frame, is_kept: [Bool]) -> List<Text> {
+  frame.buffers.filter(buffer => not has_kept_user(buffer, is_kept)).map(buffer => buffer.name)
+}
+
 // A flag for each pass, which is set if an output depends on it.
 fn needed_passes(frame: Frame) -> List<Bool> {
   claim keeps_what_contributes(frame, result)
@@ -103,14 +113,8 @@ pub fn prune(frame: Frame) -> Pruned {
   claim keeps_what_contributes(frame, result.is_kept)
   claim is_remainder(result.frame, frame, result.is_kept)
   claim frame.has_all_users()
-  claim result.removed_passes
-    == range_list(0, frame.passes.size)
-      .filter(pass => not result.is_kept[pass])
-      .map(pass => frame.passes[pass])
-  claim result.removed_buffers
-    == frame.buffers
-      .filter(buffer => not has_kept_user(buffer, result.is_kept))
-      .map(buffer => buffer.name)
+  claim result.removed_passes == unkept_passes(frame, result.is_kept)
+  claim result.removed_buffers == unused_buffers(frame, result.is_kept)
 
   is_kept = needed_passes(frame)
   var kept = Frame { title: frame.title }, new_ids = List<Int?>()
