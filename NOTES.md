@@ -6,6 +6,12 @@
   stays apart. Naming the halves `panel.L` and `panel.R` lets it fold, but they count as two. The
   other way is to fold such eyes, which would also run them at once where they take turns with one
   depth buffer, since a description can't tell the two apart.
+- **Should a buffer be allowed to be called `read`, `write`, `pass`, `input` or `output`?** Today it
+  is, so the slip `pass tone writes ldr read hdr` is charted as writing three buffers, and not
+  refused. Refusing those names would catch that, and would turn away frames that use them.
+- **Do frames of several thousand passes need a good order?** They get a quick one, and the chart
+  says that another may need fewer. It can be far off: 3,000 layers that are blended one by one may
+  be charted with 3,002 buffers where 3 would do. With 2,000 layers, the search finds the 3.
 
 ## Rules that must always hold
 1. Every kept pass comes after the passes whose output it reads or draws over.
@@ -40,6 +46,7 @@
   reading a buffer that's neither written nor an input. So is a frame with no output, or with one
   that no pass writes.
 - Lines end in LF or CR LF. Any other line break is refused, even in the middle of a comment.
-- The first mistake is reported, with its line where it has one, and nothing is written.
+- One mistake is reported, with its line where it has one, and nothing is written. Mistakes within a
+  line come first, from the top, and then those between lines.
 - `--out` can't name the description's own file, or any that holds just the same text, since a
   description that's piped in has no name. It replaces any other file.

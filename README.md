@@ -83,9 +83,10 @@ past the checks unless these hold.
 - That no more tracks are used than needed, and none is skipped.
 - The order's quality. The chart says "No order of these steps needs fewer" only when the search has
   ruled out all the others, as it usually can for a few dozen passes. Otherwise it says that this is
-  the fewest found. Frames of several thousand passes get a quick order, with no search. The
-  sentence is tested against all orders of the steps, folded and unfolded, on frames of up to about
-  100 steps, and on small frames whose search is cut short. Each run also checks that the search
-  counted the same peak as the chart shows.
+  the fewest found. Frames of several thousand passes get a quick order, with no search, which can
+  be far from the fewest. The sentence is tested against all orders of the steps, folded and
+  unfolded, on frames of up to about 100 steps, and on small frames whose search is cut short. Each
+  run also checks that the search counted the same peak as the chart shows.
 - The picture and the text. A script reads the SVG back, and checks the rules on its bars, dots and
   numbers. The text is tested on examples.
+- That `-o` doesn't replace the description. A script tries names, links, redirections and pipes.
