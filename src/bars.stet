@@ -73,7 +73,5 @@ fn bar_for(buffers: [Int], frame: Frame, folding: Folding, steps: [Int], step_co
   proved require is_group(buffers, folding.buffer_partners)
   claim result.buffers == buffers and spans_lifetimes(result, frame, steps, step_count)
 
-  spec other_id = folding.buffer_partners[buffers[0]]
-  prove matches_partner(frame, folding, buffers[0]) and matches_partner(frame, folding, other_id)
   Bar { buffers, span: tracks.lifetime(frame.buffers[buffers[0]], steps, step_count), track: 0 }
 }
