@@ -3,6 +3,11 @@ import graph
 
 pub type Eye = left | right
 
+pub const mib = 1_048_576
+pub const max_buffer_bytes = 64 * 1024 * mib
+
+pub type BufferBytes = Int where 1 <= it <= max_buffer_bytes
+
 // `writers` and `readers` are positions in the frame's passes. Writers are in the order they draw.
 pub data Buffer {
   name: Text,
@@ -10,9 +15,16 @@ pub data Buffer {
   readers: List<Int> = [],
   is_input: Bool = false,   // It's there before the frame starts.
   is_output: Bool = false,  // It's still needed when the frame ends.
+  // In a frame without sizes this is 1, so that adding up memory just counts the buffers.
+  bytes: BufferBytes = 1,
 }
 
-pub data Frame { title: Text? = none, passes: List<Text> = [], buffers: List<Buffer> = [] }
+pub data Frame {
+  title: Text? = none,
+  passes: List<Text> = [],
+  buffers: List<Buffer> = [],
+  has_sizes: Bool = false,
+}
 
 // The eye that a pass or a buffer belongs to, or none if the eyes share it.
 pub fn eye_of(name: Str) -> Eye? {

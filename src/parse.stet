@@ -1,6 +1,6 @@
 // Reads a frame's description, and refuses one that can't be drawn. README.md has the format.
 import unicode
-import ./frame { Buffer, Frame, graph_of }
+import ./frame { Buffer, BufferBytes, Frame, graph_of }
 
 // `line` is none for a mistake in the frame as a whole.
 pub data Mistake { line: Int?, message: Text }
@@ -12,7 +12,9 @@ type Parser {
   line: Int = 0,
   pass_lines: Map<Text, Int> = Map(),
   buffer_ids: Map<Text, Int> = Map(),
-  buffer_lines: List<Int> = [],  // Where each buffer is first named.
+  // Where each buffer is first named, other than for its size.
+  buffer_lines: Map<Int, Int> = Map(),
+  size_lines: Map<Int, Int> = Map(),  // Where each buffer is given its size.
 }
 
 pub fn parse(text: Str) -> Frame {
@@ -23,6 +25,7 @@ pub fn parse(text: Str) -> Frame {
   }
 
   for id in 0..parser.frame.buffers.size { parser.check_buffer(id) }
+  if parser.frame.has_sizes { parser.check_for_missing_size() }
   if not parser.frame.buffers.any(buffer => buffer.is_output) {
     fail Mistake { line: none, message: "the frame has no output, so add a line `output BUFFER`" }
   }
@@ -67,10 +70,13 @@ fn Parser.read_line(edit self, line: Str) {
       if @frame.title is not none { fail @mistake("the frame already has a title") }
       @frame.title = unicode.trim(statement.replace("\t", " ").cut_text("frame").1 else "")
     }
-    "input" => for name in words[1..] { @frame.buffers[@buffer_id(name)].is_input = true }
-    "output" => for name in words[1..] { @frame.buffers[@buffer_id(name)].is_output = true }
+    "input" => for name in words[1..] { @frame.buffers[@use_buffer(name)].is_input = true }
+    "output" => for name in words[1..] { @frame.buffers[@use_buffer(name)].is_output = true }
     "pass" => @read_pass(words[1], words[2..])
-    else => fail @mistake("expected `frame`, `input`, `output` or `pass`, but found `{keyword}`")
+    "size" => @read_sizes(words[1..])
+    else => {
+      fail @mistake("expected `frame`, `input`, `output`, `pass` or `size`, but found `{keyword}`")
+    }
   }
 }
 
@@ -85,9 +91,53 @@ fn Parser.buffer_id(edit self, name: Str) -> Int {
   @check_name(name)
   id = @frame.buffers.size
   @buffer_ids[name] = id
-  @buffer_lines.push(@line)
   @frame.buffers.push(Buffer { name })
   id
+}
+
+// A size line isn't a use, so it can't make a name a buffer by itself.
+fn Parser.use_buffer(edit self, name: Str) -> Int {
+  id = @buffer_id(name)
+  _ = @buffer_lines.get_or_insert(id, @line)
+  id
+}
+
+fn Parser.read_sizes(edit self, words: [Str]) {
+  if words.size < 2 {
+    fail @mistake("`size` needs a size and then a buffer after it")
+  }
+
+  bytes = @bytes_in(words[0])
+  @frame.has_sizes = true
+  for name in words[1..] {
+    id = @buffer_id(name)
+    if @size_lines.get(id) is some(line) {
+      fail @mistake("`{name}` already has a size, on line {line}")
+    }
+
+    @size_lines[id] = @line
+    @frame.buffers[id].bytes = bytes
+  }
+}
+
+fn Parser.bytes_in(self, size: Str) -> BufferBytes {
+  factors = size.split('x').list()
+  if factors.size > 4 or not factors.all(is_positive_number) {
+    fail @mistake("expected one to four positive whole numbers joined by `x`, but found `{size}`")
+  }
+
+  product_of(factors) else fail @mistake("the size `{size}` is more than 64 GiB")
+}
+
+fn is_positive_number(text: Str) -> Bool {
+  text.bytes.all(byte => byte.is_digit()) and text.bytes.any(byte => byte != '0')
+}
+
+// The product of some positive numbers, or none if it's too large for a buffer.
+fn product_of(factors: [Str]) -> BufferBytes? {
+  var product = 1
+  for factor in factors { product = try product.checked_mul(try factor.to_int()) }
+  BufferBytes.of(product)
 }
 
 fn Parser.read_pass(edit self, name: Str, words: [Str]) {
@@ -114,7 +164,7 @@ fn Parser.read_pass(edit self, name: Str, words: [Str]) {
 }
 
 fn Parser.connect(edit self, pass: Int, access: Access, name: Str) {
-  id = @buffer_id(name)
+  id = @use_buffer(name)
   is_read = @frame.buffers[id].readers.last() == pass
   is_written = @frame.buffers[id].writers.last() == pass
   match access {
@@ -130,7 +180,11 @@ fn Parser.check_buffer(self, id: Int) {
   buffer = @frame.buffers[id]
   name = buffer.name
   (some(first), some(last)) = (buffer.writers.first(), buffer.writers.last()) else {
-    line = @buffer_lines[id]
+    line = @buffer_lines.get(id) else fail Mistake {
+      line: @size_lines.get(id),
+      message: "`{name}` has a size, but no other line has it as a buffer",
+    }
+
     if buffer.is_output {
       fail Mistake { line, message: "no pass writes the output `{name}`" }
     }
@@ -149,6 +203,15 @@ fn Parser.check_buffer(self, id: Int) {
       reader,
       "`{name}` is read between two writes; give the later picture a name of its own",
     )
+  }
+}
+
+fn Parser.check_for_missing_size(self) {
+  for id, line in @buffer_lines {
+    if not @size_lines.has(id) {
+      name = @frame.buffers[id].name
+      fail Mistake { line, message: "`{name}` has no size; once one buffer has, they all need one" }
+    }
   }
 }
 

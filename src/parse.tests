@@ -32,7 +32,7 @@ expect mistake_in("\u{feff}pass a writes x\r\noutput x\r\n") == "accepted"
 
 test "a mistake in a line is named" {
   expect mistake_in("\ndraw a")
-    == "2: expected `frame`, `input`, `output` or `pass`, but found `draw`"
+    == "2: expected `frame`, `input`, `output`, `pass` or `size`, but found `draw`"
   expect mistake_in("pass") == "1: `pass` needs a name after it"
   expect mistake_in("pass writes x") == "1: expected a name, but found `writes`"
   expect mistake_in("input .L") == "1: expected a name, but found `.L`"
@@ -88,4 +88,45 @@ test "a frame that can't be drawn is refused" {
     == "2: `x` is read between two writes; give the later picture a name of its own"
   expect mistake_in("pass a reads y writes x\npass b reads x writes y\noutput y")
     == "1: passes wait in a circle: `a` needs `b` needs `a`"
+}
+
+test "a size line goes anywhere, and gives each of its buffers the product" {
+  var lines =
+    ["input lens", "pass size reads lens writes read output", "output read"].map(line => "{line}")
+  lines.insert(each(0..4), "size 2064x2208x4x4 read, output  # Both.\nsize 4096 lens")
+  frame = parse(lines.join("\n"))
+  expect frame.has_sizes
+  expect Map.of(frame.buffers, buffer => (buffer.name, Int(buffer.bytes)))
+    == Map.of_pairs([("lens", 4096), ("read", 72_916_992), ("output", 72_916_992)])
+}
+
+const one_buffer = "pass a writes x\noutput x\n"
+
+test "a size is one to four positive whole numbers" {
+  size =
+    each("0", "4x00", "-4", "+4", "-2x-2", "1.5", "4x", "x4", "4xx4", "4X4", "4MiB", "1x1x1x1x1")
+  expect mistake_in(one_buffer + "size {size} x")
+    == "3: expected one to four positive whole numbers joined by `x`, but found `{size}`"
+}
+
+test "a size is at most 64 GiB, however large its numbers are" {
+  largest = each("68719476736", "64x1024x1024x1024", "00000000000000000000064x1073741824")
+  expect parse(one_buffer + "size {largest} x").buffers[0].bytes == 68_719_476_736
+  size = each("68719476737", "65x1024x1024x1024", "4294967296x4294967296", "18446744073709551617")
+  expect mistake_in(one_buffer + "size {size} x") == "3: the size `{size}` is more than 64 GiB"
+}
+
+test "each buffer needs exactly one size, and nothing else may have one" {
+  expect mistake_in(one_buffer + each("size", "size 4", "size x"))
+    == "3: `size` needs a size and then a buffer after it"
+  expect mistake_in(one_buffer + "size 4 x x") == "3: `x` already has a size, on line 3"
+  expect mistake_in("size 4 x\n{one_buffer}size 4 x") == "4: `x` already has a size, on line 1"
+  expect mistake_in(one_buffer + "size 4 x a")
+    == "3: `a` has a size, but no other line has it as a buffer"
+  expect mistake_in("size 4 x\n{one_buffer}{each("input y", "pass b writes y")}\npass c reads y")
+    == "4: `y` has no size; once one buffer has, they all need one"
+}
+
+test "a mistake in a buffer's use isn't blamed on its size line" {
+  expect mistake_in("size 4 x\noutput x") == "2: no pass writes the output `x`"
 }

@@ -41,6 +41,7 @@ pub spec fn is_trimmed(kept: Buffer, buffer: Buffer, is_kept: [Bool]) -> Bool {
   kept.name == buffer.name
     and kept.is_input == buffer.is_input
     and kept.is_output == buffer.is_output
+    and kept.bytes == buffer.bytes
     and kept.writers == buffer.writers.filter_map(pass => new_id(pass, is_kept))
     and kept.readers == buffer.readers.filter_map(pass => new_id(pass, is_kept))
 }
@@ -49,6 +50,7 @@ pub spec fn is_trimmed(kept: Buffer, buffer: Buffer, is_kept: [Bool]) -> Bool {
 pub spec fn is_remainder(kept: Frame, frame: Frame, is_kept: [Bool]) -> Bool {
   used = frame.buffers.filter(buffer => has_kept_user(buffer, is_kept))
   kept.title == frame.title
+    and kept.has_sizes == frame.has_sizes
     and kept.passes.size == is_kept.count_of(true)
     and (every pass, name in frame.passes {
       if new_id(pass, is_kept) is some(id) { kept.passes.get(id) == name }
@@ -117,7 +119,7 @@ pub fn prune(frame: Frame) -> Pruned {
   claim result.removed_buffers == unused_buffers(frame, result.is_kept)
 
   is_kept = needed_passes(frame)
-  var kept = Frame { title: frame.title }, new_ids = List<Int?>()
+  var kept = Frame { title: frame.title, has_sizes: frame.has_sizes }, new_ids = List<Int?>()
   var removed_passes = List<Text>(), removed_buffers = List<Text>()
   for pass, is_needed in is_kept {
     invariant kept.passes.size == is_kept[..pass].count_of(true) and new_ids.size == pass

@@ -50,3 +50,9 @@ test "keeps just the passes that lead to an output, with all their connections" 
   expect pruned.removed_passes == frame.passes.filter(pass => not needed.has(pass))
   expect connections(pruned.frame) == all.filter(connection => needed.has(connection.0))
 }
+
+test "what stays keeps its size" {
+  kept = "pass scene writes color\noutput color\nsize 8 color\n"
+  expect prune(parse("size 4 view\npass debug reads color writes view\n" + kept)).frame
+    == parse(kept)
+}
