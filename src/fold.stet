@@ -152,8 +152,8 @@ fn unmatched_connections(nodes: [Node], connections: [Connection]) -> List<Misma
   found
 }
 
-// Finds twins that differ in their part in the frame, and folds that would change which pass draws
-// over which.
+// Finds twins that differ in size or in their part in the frame, and folds that would change which
+// pass draws over which.
 fn unmatched_buffers(frame: Frame, nodes: [Node]) -> List<Mismatch> {
   var found = List<Mismatch>()
   for id, buffer in frame.buffers {
@@ -169,6 +169,8 @@ fn unmatched_buffers(frame: Frame, nodes: [Node]) -> List<Mismatch> {
     } else if buffer.writers.filter_map(pass => nodes[pass].twin) != twin.writers {
       reason = "{buffer.name} and {twin.name} are drawn in different orders"
       found.push(Mismatch { node, reason })
+    } else if buffer.bytes != twin.bytes {
+      found.push(Mismatch { node, reason: "{buffer.name} and {twin.name} differ in size" })
     }
   }
 

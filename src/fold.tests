@@ -1,4 +1,4 @@
-import ./helpers { connections, random_frame, scrambled_frame }
+import ./helpers { connections, random_frame, scrambled_frame, with_sizes }
 import ./parse { parse }
 import ./prune { prune }
 
@@ -77,6 +77,14 @@ test "a side-by-side target folds if each half has its own name" {
   expect folded_names(frame) == ["warp.L", "warp.R", "panel.L", "panel.R"]
 }
 
+test "twins have to have the same bytes, however their sizes are written" {
+  sized = stereo + "size 64 lens shadow panel ldr.L ldr.R\nsize 16x16x8 hdr.L\n"
+  expect fold(parse(sized + "size 32x16x4 hdr.R")) == fold(parse(stereo))
+  uneven = sized + "size {each(2047, 2049)} hdr.R"
+  expect reason_for(uneven) == "hdr.L and hdr.R differ in size"
+  expect not is_symmetric(parse(uneven), fold(parse(stereo)))
+}
+
 test "a mismatch in one chain doesn't stop another" {
   frame =
     parse(stereo + "pass hud.L reads lens writes ui.L\npass hud.R writes ui.R\noutput ui.L ui.R")
@@ -136,7 +144,9 @@ fn should_fold(frame: Frame, name: Str) -> Bool {
   }
 
   outputs = frame.buffers.filter(buffer => buffer.is_output).map(buffer => buffer.name)
+  sizes = Map.of(frame.buffers, buffer => (buffer.name, buffer.bytes))
   outputs.all(output => not chain.has(output) or outputs.has(other_eye(output)))
+    and chain.all(member => sizes.get(member) == sizes.get(other_eye(member)))
     and keeps_layers(frame, chain)
 }
 
@@ -170,6 +180,21 @@ test "folds exactly the chains that match, whatever order their lines are in" {
   for words in ["different orders", "draws over", "no matching"] {
     expect reasons.count(reason => reason.contains(words)) > 5
   }
+}
+
+test "folds exactly the chains that match in their sizes too" {
+  set_time_limit(120s)
+  var folded_count = 0, uneven_count = 0
+  for seed in 0..300 {
+    frame = with_sizes(prune(random_frame(seed, 7)).frame, seed)
+    names = (frame.passes + frame.buffers.map(buffer => buffer.name)).filter(name => is_eye(name))
+    expected = names.filter(name => should_fold(frame, name))
+    expect folded_names(frame) == expected
+    folded_count += expected.size
+    uneven_count += fold(frame).refusals.count(refusal => refusal.reason.ends_with("in size"))
+  }
+
+  expect folded_count > 500 and uneven_count > 20
 }
 
 test "every way to connect three passes to three buffers is folded if it matches, and only then" {

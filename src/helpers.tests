@@ -1,6 +1,6 @@
 // Random frames, for the tests of several modules.
 import random
-import ./frame { Frame }
+import ./frame { BufferBytes, Frame, max_buffer_bytes, mib, stem_of }
 import ./parse { parse }
 
 // A pass as it's written. A name that ends in `.*` stands for the eye that's being written out.
@@ -45,6 +45,31 @@ pub fn scrambled_frame(seed: Int, stages: Int) -> Frame {
   }
 
   parse(lines.join(""))
+}
+
+// The frame with a size for each buffer. Many are equal or a byte apart, and a few twins differ.
+pub fn with_sizes(take frame: Frame, seed: Int) -> Frame {
+  var rng = random.new(seed), sizes = Map<Text, BufferBytes>()
+  for edit buffer in frame.buffers {
+    size = random_size(edit rng)
+    buffer.bytes = if rng.below(15) == 0 {
+      size
+    } else {
+      sizes.get_or_insert(stem_of(buffer.name), size)
+    }
+  }
+
+  frame.has_sizes = true
+  frame
+}
+
+fn random_size(edit rng: random.Rng) -> BufferBytes {
+  match rng.below(30) {
+    0 => max_buffer_bytes
+    1..=3 => rng.between(1, 3)
+    4..=12 => rng.between(1, 40 * mib)
+    else => (mib << rng.below(5)) + rng.below(2)
+  }
 }
 
 fn random_lines(seed: Int, stages: Int, overdraw: F64) -> List<Text> {

@@ -22,6 +22,7 @@ pub spec fn pairs_twins(names: [Text], partners: [Int]) -> Bool {
 pub spec fn is_mirrored(buffer: Buffer, other: Buffer, partners: [Int]) -> Bool {
   buffer.is_input == other.is_input
     and buffer.is_output == other.is_output
+    and buffer.bytes == other.bytes
     and (every pass in buffer.readers { other.readers.has(partner_of(partners, pass)) })
     and every pass in buffer.writers { other.writers.has(partner_of(partners, pass)) }
 }
@@ -92,6 +93,7 @@ fn is_like_partner(frame: Frame, folding: Folding, id: Int) -> Bool {
   (buffer, other) = (frame.buffers[id], frame.buffers[other_id])
   buffer.is_input == other.is_input
     and buffer.is_output == other.is_output
+    and buffer.bytes == other.bytes
     and has_same_readers(buffer, other, partners)
     and has_same_writers(buffer, other, partners)
     and buffer.users().all(pass => is_in_own_chain(frame, folding, pass, id))
