@@ -1,4 +1,5 @@
-// Chooses an order for a frame's passes that keeps few buffers alive at once.
+// Chooses an order for a frame's passes that keeps its highest memory low. Without sizes, that
+// keeps few buffers alive at once.
 import ./frame { Frame, graph_of }
 import ./search { Search }
 import ./tracks
@@ -6,7 +7,7 @@ import ./tracks
 pub type Order {
   pub readonly sequence: List<Int>,  // The pass at each step.
   pub readonly steps: List<Int>,     // The step of each pass.
-  pub readonly peak: Int,            // The most buffers that are alive at once.
+  pub readonly peak: Int,            // The most bytes that are alive at once.
 }
   // Each pass runs once, and has its step to itself.
   claim every step, pass in @sequence { @steps.get(pass) == step }
@@ -59,8 +60,8 @@ fn order_of(frame: Frame, sequence: [Int]) -> Order {
   }
 
   if steps.has(-1) { panic("a pass was left out of the order") }
-  counts = tracks.alive_counts(frame.buffers, steps, steps.size)
-  Order { sequence, steps, peak: counts[tracks.most_crowded(counts)] }
+  memory = tracks.alive_bytes(frame.buffers, steps, steps.size)
+  Order { sequence, steps, peak: memory[tracks.most_crowded(memory)] }
 }
 
 // The better of two quick orders: the one in the description, and one that runs each pass only when

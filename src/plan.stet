@@ -11,7 +11,7 @@ import ./prune {
   unused_buffers,
 }
 import ./symmetry { matches_exactly }
-import ./tracks { is_alive }
+import ./tracks { is_alive, memory_at }
 
 pub data Plan {
   // What's left of the frame. Passes and buffers are numbered as in this.
@@ -20,7 +20,8 @@ pub data Plan {
   steps: List<Int>,          // The step of each pass.
   columns: List<List<Int>>,  // The pass, or the folded pair, at each step.
   bars: List<Bar>,
-  alive: List<Int>,  // How many buffers are alive at each step.
+  alive: List<Int>,   // How many buffers are alive at each step.
+  memory: List<Int>,  // Their bytes. Without sizes, this is the same as `alive`.
   crowded_step: Int,
   is_fewest: Bool,      // Whether it's certain that no order of these columns is less crowded.
   is_kept: List<Bool>,  // For each of the passes that were described.
@@ -28,7 +29,7 @@ pub data Plan {
   removed_buffers: List<Text>,
 }
 
-pub fn Plan.peak(self) -> Int { @alive[@crowded_step] }
+pub fn Plan.peak(self) -> Int { @memory[@crowded_step] }
 
 pub fn Plan.track_count(self) -> Int { Set.of(@bars.map(bar => bar.track)).size }
 
@@ -76,8 +77,13 @@ pub fn make(described: Frame, should_fold: Bool, effort: Int = order.default_eff
     result.alive[step] == result.frame.buffers.count(buffer => is_alive(buffer, result.steps, step))
   }
 
-  claim every count in result.alive { count <= result.peak() }
-  claim every step in 0..result.crowded_step { result.alive[step] < result.peak() }
+  claim result.memory.size == result.columns.size
+  claim every step in 0..result.columns.size {
+    result.memory[step] == memory_at(result.frame.buffers, result.steps, step)
+  }
+
+  claim every bytes in result.memory { bytes <= result.peak() }
+  claim every step in 0..result.crowded_step { result.memory[step] < result.peak() }
 
   pruned = prune.prune(described)
   frame = pruned.frame
@@ -97,10 +103,11 @@ pub fn make(described: Frame, should_fold: Bool, effort: Int = order.default_eff
   }
 
   alive = tracks.alive_counts(frame.buffers, steps, columns.size)
-  crowded_step = tracks.most_crowded(alive)
+  memory = tracks.alive_bytes(frame.buffers, steps, columns.size)
+  crowded_step = tracks.most_crowded(memory)
 
   // `is_fewest` is about the search's peak, so that has to be the one that's shown.
-  if alive[crowded_step] != chosen.order.peak { panic("the order was chosen for other buffers") }
+  if memory[crowded_step] != chosen.order.peak { panic("the order was chosen for other buffers") }
 
   Plan {
     bars: pack_bars(frame, folding, steps, columns.size),
@@ -111,6 +118,7 @@ pub fn make(described: Frame, should_fold: Bool, effort: Int = order.default_eff
     steps,
     columns,
     alive,
+    memory,
     is_kept: pruned.is_kept,
     removed_passes: pruned.removed_passes,
     removed_buffers: pruned.removed_buffers,

@@ -1,4 +1,4 @@
-import ./helpers { random_frame, scrambled_frame }
+import ./helpers { random_frame, scrambled_frame, with_sizes }
 import ./parse { parse }
 import ./wording
 
@@ -130,8 +130,9 @@ fn Plan.earlier_steps(self) -> List<u64> {
   earlier
 }
 
-// Whether any order of the plan's steps keeps fewer than `limit` buffers alive. It follows every
-// set of steps that can run first, and counts each eye's buffers from their own passes.
+// Whether any order of the plan's steps keeps fewer than `limit` bytes alive, or buffers if it has
+// no sizes. It follows every set of steps that can run first, and counts each eye's buffers from
+// their own passes.
 fn Plan.can_stay_under(self, limit: Int) -> Bool {
   earlier = @earlier_steps()
   uses = @frame.buffers.map(buffer => bits_of(buffer.users().map(pass => @steps[pass])))
@@ -145,7 +146,9 @@ fn Plan.can_stay_under(self, limit: Int) -> Bool {
         var alive = 0
         for id, buffer in @frame.buffers {
           has_begun = buffer.is_input or (uses[id] & begun) != 0
-          if has_begun and (buffer.is_output or (uses[id] & ~done) != 0) { alive += 1 }
+          if has_begun and (buffer.is_output or (uses[id] & ~done) != 0) {
+            alive += if @frame.has_sizes { buffer.bytes } else { 1 }
+          }
         }
 
         if alive < limit { longer.add(begun) }
@@ -225,4 +228,48 @@ test "a plan has only as many tracks as bars that overlap, with no gaps" (
     List.filled_by(plan.columns.size, step => plan.bars.count(bar => bar.span.covers(step)))
   expect plan.track_count() == overlaps.max()
   expect plan.bars.all(bar => bar.track < plan.track_count())
+}
+
+test "memory counts both eyes and nothing that's removed, and decides the mark" {
+  sizes = "\nsize 10 hdr.L hdr.R\nsize 100 ldr.L ldr.R\nsize 5000 view\nsize "
+  tied = make(parse(stereo + sizes + "20 panel"), true)
+  expect tied.memory == [20, 220, 220] and tied.crowded_step == 1
+  plan = make(parse(stereo + sizes + "21 panel"), true)
+  expect plan.alive == [2, 4, 3] and plan.memory == [20, 220, 221] and plan.crowded_step == 2
+}
+
+test "a frame with sizes gets the order that needs the least memory, whatever its count" {
+  set_time_limit(120s)
+  should_fold = each(true, false)
+  var more_buffers_count = 0
+  for seed in 0..300 {
+    stages = 5 + seed % 10
+    unsized = if seed < 200 { random_frame(seed, stages) } else { scrambled_frame(seed, stages) }
+    plan = make(with_sizes(unsized, seed), should_fold)
+    expect plan.says_fewest() and not plan.can_stay_under(plan.peak())
+    expect plan.can_stay_under(plan.peak() + 1)
+    fewest = make(unsized, should_fold).peak()
+    if plan.alive.any(count => count > fewest) { more_buffers_count += 1 }
+  }
+
+  expect more_buffers_count > 30
+}
+
+test "after a narrow search, a plan only says that it needs the least memory if it does" {
+  set_time_limit(120s)
+  var missed_count = 0, certain_count = 0
+  for seed in 0..200 {
+    described = with_sizes(random_frame(seed, 10), seed)
+    for effort in [0, 1000, 3000, 10_000] {
+      plan = make(described, true, effort)
+      if plan.can_stay_under(plan.peak()) {
+        expect not plan.says_fewest()
+        missed_count += 1
+      } else if plan.says_fewest() {
+        certain_count += 1
+      }
+    }
+  }
+
+  expect missed_count > 50 and certain_count > 50
 }

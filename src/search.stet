@@ -1,5 +1,4 @@
-// Searches for an order of passes in which no more than a given number of buffers are alive at
-// once.
+// Searches for an order of passes in which no more than a given number of bytes are alive at once.
 //
 // It builds orders backward from the end of the frame, so that a pass is only placed once something
 // needs it. Which buffers are alive depends on the set of passes that are placed, and not on their
@@ -21,17 +20,17 @@ pub type Search {
   start: Ending,
 }
 
-data Usage { user_count: Int, is_input: Bool, is_output: Bool }
+data Usage { bytes: Int, user_count: Int, is_input: Bool, is_output: Bool }
 
 // The last few passes of an order.
 data Ending {
   backward: List<Int> = [],
-  placed: List<u64>,  // The same passes, as a set of bits.
-  ready: List<Int>,  // The passes that could go just before them.
+  placed: List<u64>,          // The same passes, as a set of bits.
+  ready: List<Int>,           // The passes that could go just before them.
   followers_left: List<Int>,  // For each pass, how many that need it aren't placed yet.
-  users_left: List<Int>,  // For each buffer, how many of its passes aren't placed yet.
-  alive: Int,  // The buffers that are alive just before these passes.
-  total: Int = 0,  // The sum of the buffers alive at each, which is low if bars are short.
+  users_left: List<Int>,      // For each buffer, how many of its passes aren't placed yet.
+  alive: Int,                 // The bytes that are alive just before these passes.
+  total: Int = 0,             // The sum of the bytes alive at each, which is low if bars are short.
 }
 
 // One more pass in front of an ending, with the `alive` and `total` that it leads to.
@@ -53,6 +52,7 @@ pub fn Search.new(frame: Frame, preferred_steps: [Int]) -> Search {
 
   buffers = frame.buffers.map(buffer => {
     Usage {
+      bytes: buffer.bytes,
       user_count: buffer.users().size,
       is_input: buffer.is_input,
       is_output: buffer.is_output,
@@ -64,7 +64,7 @@ pub fn Search.new(frame: Frame, preferred_steps: [Int]) -> Search {
     ready: List.filled_by(pass_count, pass => pass).filter(pass => followers_left[pass] == 0),
     followers_left,
     users_left: buffers.map(buffer => buffer.user_count),
-    alive: buffers.count(buffer => buffer.is_output),
+    alive: buffers.filter(buffer => buffer.is_output).sum(buffer => buffer.bytes),
   }
 
   Search { needs, uses, buffers, tie_breaks: preferred_steps, start }
@@ -73,8 +73,10 @@ pub fn Search.new(frame: Frame, preferred_steps: [Int]) -> Search {
 // No order has a lower peak than this, since a pass's buffers are all alive together, and so are
 // the inputs, and so are the outputs.
 pub fn Search.lower_bound(self) -> Int {
-  widest_pass = @uses.map(used => used.size).max() else panic("a frame has a pass")
-  max(widest_pass, max(@start.alive, @buffers.count(buffer => buffer.is_input)))
+  pass_bytes = @uses.map(used => used.sum(id => @buffers[id].bytes))
+  widest_pass = pass_bytes.max() else panic("a frame has a pass")
+  inputs = @buffers.filter(buffer => buffer.is_input).sum(buffer => buffer.bytes)
+  max(widest_pass, max(@start.alive, inputs))
 }
 
 // Keeps at most `width` endings of each length.
@@ -115,8 +117,11 @@ fn Search.moves_from(self, endings: [Ending], max_alive: Int) -> List<Move> {
       var dying = 0, born = 0
       for id in @uses[pass] {
         buffer = @buffers[id]
-        if ending.users_left[id] == buffer.user_count and not buffer.is_output { dying += 1 }
-        if ending.users_left[id] == 1 and not buffer.is_input { born += 1 }
+        if ending.users_left[id] == buffer.user_count and not buffer.is_output {
+          dying += buffer.bytes
+        }
+
+        if ending.users_left[id] == 1 and not buffer.is_input { born += buffer.bytes }
       }
 
       during = ending.alive + dying

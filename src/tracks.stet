@@ -50,16 +50,34 @@ pub fn alive_counts(buffers: [Buffer], steps: [Int], step_count: Size) -> List<I
   counts
 }
 
-// The step with the most buffers alive, or the earliest of several.
-pub fn most_crowded(counts: [Int]) -> Int {
-  require counts.size > 0
-  claim 0 <= result < counts.size
-  claim every count in counts { count <= counts[result] }
-  claim every step in 0..result { counts[step] < counts[result] }
+// The bytes of all the buffers that are alive at a step.
+pub spec fn memory_at(buffers: [Buffer], steps: [Int], step: Int) -> Int {
+  buffers.sum(buffer => if is_alive(buffer, steps, step) { Int(buffer.bytes) } else { 0 })
+}
+
+pub fn alive_bytes(buffers: [Buffer], steps: [Int], step_count: Size) -> List<Int> {
+  claim result.size == step_count
+  claim every step in 0..step_count { result[step] == memory_at(buffers, steps, step) }
+
+  var memory = List.filled(step_count, 0)
+  for buffer in buffers {
+    span = lifetime(buffer, steps, step_count)
+    for step in span.first..span.last + 1 { memory[step] += buffer.bytes }
+  }
+
+  memory
+}
+
+// The step with the most memory, or the earliest of several.
+pub fn most_crowded(memory: [Int]) -> Int {
+  require memory.size > 0
+  claim 0 <= result < memory.size
+  claim every bytes in memory { bytes <= memory[result] }
+  claim every step in 0..result { memory[step] < memory[result] }
 
   var best = 0
-  for step, count in counts {
-    if count > counts[best] { best = step }
+  for step, bytes in memory {
+    if bytes > memory[best] { best = step }
   }
 
   best
