@@ -30,10 +30,12 @@ pub fn choose(frame: Frame, effort: Int = default_effort) -> Choice {
   frame_size = frame.passes.size + frame.buffers.sum(buffer => buffer.users().size)
   width = effort / frame_size / frame.passes.size
 
-  // The first search has the peak that's already reached, and only shortens the lifetimes.
+  // The first search has the peak that's already reached, since it may shorten the lifetimes.
   var certain_floor = search.lower_bound(), floor = certain_floor, target = best.peak
   while width > 0 {
-    match search.run(target, width) {
+    // A limit in bytes rules out few orders of the small buffers, so it takes shortcuts to finish.
+    // Without sizes, they'd change charts that people already have.
+    match search.run(target, width, takes_shortcuts: frame.has_sizes) {
       :found(sequence) => {
         best = order_of(frame, sequence)
         if best.peak > target { panic("the search miscounted the buffers") }
@@ -47,6 +49,11 @@ pub fn choose(frame: Frame, effort: Int = default_effort) -> Choice {
 
     if floor >= best.peak { break }
     target = (floor + best.peak) / 2
+  }
+
+  // Shortcuts keep the peak as low, but may not keep the lifetimes as short.
+  if frame.has_sizes and width > 0 and search.run(best.peak, width) is :found(sequence) {
+    best = order_of(frame, sequence)
   }
 
   Choice { is_fewest: best.peak == certain_floor, order: best }

@@ -1,5 +1,5 @@
 import ./frame { Buffer }
-import ./helpers { random_frame }
+import ./helpers { random_frame, with_sizes }
 import ./parse { parse }
 import ./prune { prune }
 
@@ -57,7 +57,8 @@ test "the hungrier branch goes first" {
 }
 
 test "passes keep their listed order where it makes no difference" {
-  frame = parse("pass a writes x\npass b writes y\npass c writes z\noutput z y x")
+  sizes = each("", "\nsize 4096 x y z")
+  frame = parse("pass a writes x\npass b writes y\npass c writes z\noutput z y x" + sizes)
   expect choose(frame).order.steps == [0, 1, 2]
 }
 
@@ -132,4 +133,29 @@ test "the search tells apart passes that have the same bit in different words" {
     chosen = choose(spread_out(frame), effort: 1_000_000_000)
     expect chosen.is_fewest and chosen.order.peak == max(choose(frame).order.peak, at_the_end)
   }
+}
+
+test "where the peak is the same, the larger buffers get the shorter lifetimes" {
+  sizes = "size 2 x\nsize 3 y\nsize 1 z"
+  frame = parse("pass a writes x\npass b writes y\npass c writes z\noutput x y z\n" + sizes)
+  expect choose(frame).order.sequence == [2, 0, 1]
+}
+
+test "four dozen passes with sizes get an order that's known to be the best" {
+  set_time_limit(120s)
+  var text = "output sum12\npass start writes sum0\n"
+  for n in 0..12 {
+    text.add("""
+      pass draw{n} writes color{n} depth{n}
+      pass light{n} reads color{n} depth{n} writes lit{n}
+      pass blur{n} reads lit{n} writes layer{n}
+      pass add{n} reads sum{n} layer{n} writes sum{n + 1}
+
+      """)
+  }
+
+  frame = with_sizes(parse(text), each(0..10))
+  chosen = choose(frame, effort: default_effort / 10)
+  _ = play(frame, chosen.order)
+  expect chosen.is_fewest
 }

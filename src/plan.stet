@@ -168,5 +168,6 @@ fn merge_passes(frame: Frame, groups: [List<Int>], group_of: [Int]) -> Frame {
       writers: buffer.writers.map(pass => group_of[pass]),
       readers: Set.of(buffer.readers.map(pass => group_of[pass])).keys(),
     }),
+    has_sizes: frame.has_sizes,
   }
 }

@@ -80,12 +80,15 @@ pub fn Search.lower_bound(self) -> Int {
 }
 
 // Keeps at most `width` endings of each length.
-pub fn Search.run(self, max_alive: Int, width: Int) -> Outcome {
+//
+// A shortcut is a move that fits, and leaves no more alive than there was. Putting it off can't
+// help any other pass to fit, so an ending that has one needs no other moves.
+pub fn Search.run(self, max_alive: Int, width: Int, takes_shortcuts: Bool = false) -> Outcome {
   require width > 0
 
   var endings: List<Ending> = [@start], is_complete = true
   for _ in 0..@uses.size {
-    var moves = Heap.of(@moves_from(endings, max_alive), is_better)
+    var moves = Heap.of(@moves_from(endings, max_alive, takes_shortcuts), is_better)
     var longer = List<Ending>(), seen = Set<List<u64>>()
     while moves.pop(is_better) is some(move) {
       var placed = copy endings[move.ending].placed
@@ -110,9 +113,10 @@ pub fn Search.run(self, max_alive: Int, width: Int) -> Outcome {
   :found(endings[0].backward.reversed())
 }
 
-fn Search.moves_from(self, endings: [Ending], max_alive: Int) -> List<Move> {
+fn Search.moves_from(self, endings: [Ending], max_alive: Int, takes_shortcuts: Bool) -> List<Move> {
   var moves = List<Move>()
   for index, ending in endings {
+    first_move = moves.size
     for pass in ending.ready {
       var dying = 0, born = 0
       for id in @uses[pass] {
@@ -126,6 +130,8 @@ fn Search.moves_from(self, endings: [Ending], max_alive: Int) -> List<Move> {
 
       during = ending.alive + dying
       if during > max_alive { continue }
+      is_shortcut = takes_shortcuts and dying <= born
+      if is_shortcut { moves.truncate(first_move) }
       moves.push(Move {
         alive: during - born,
         total: ending.total + during,
@@ -133,6 +139,8 @@ fn Search.moves_from(self, endings: [Ending], max_alive: Int) -> List<Move> {
         tie_break: @tie_breaks[pass],
         pass,
       })
+
+      if is_shortcut { break }
     }
   }
 
