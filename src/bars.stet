@@ -5,8 +5,8 @@ import ./groups { groups_of, is_group, is_grouped }
 import ./symmetry { matches_exactly, matches_partner }
 import ./tracks { Span, is_alive }
 
-// One buffer, or a folded pair, on its track.
-pub data Bar { buffers: List<Int>, span: Span, track: Int }
+// One buffer, or a folded pair, on its track. A pair has both eyes' bytes.
+pub data Bar { buffers: List<Int>, bytes: Int, span: Span, track: Int }
 
 // Whether the bar covers just the steps at which its buffer is alive, and that goes for both eyes'.
 pub spec fn spans_lifetimes(bar: Bar, frame: Frame, steps: [Int], step_count: Int) -> Bool {
@@ -16,11 +16,11 @@ pub spec fn spans_lifetimes(bar: Bar, frame: Frame, steps: [Int], step_count: In
   }
 }
 
-// Whether each bar ends before the next one on its track begins.
+// Whether no two bars on a track share a step.
 pub spec fn are_apart(bars: [Bar]) -> Bool {
   every b in 0..bars.size {
     every a in 0..b {
-      if bars[a].track == bars[b].track { bars[a].span.last < bars[b].span.first }
+      if bars[a].track == bars[b].track { bars[a].span.is_apart_from(bars[b].span) }
     }
   }
 }
@@ -43,18 +43,22 @@ pub fn pack_bars(frame: Frame, folding: Folding, steps: [Int], step_count: Size)
   var bars = groups.map(buffers => bar_for(buffers, frame, folding, steps, step_count))
   prove bars.map(bar => bar.buffers) == groups
   spec unsorted = bars
-  bars.sort_by(bar => (bar.span.first, -bar.span.last))
+
+  // Without sizes, a folded pair doesn't go ahead of the others. Ties stay in the order named.
+  bars.sort_by(
+    bar => (if frame.has_sizes { -bar.bytes } else { 0 }, bar.span.first, -bar.span.last)
+  )
   prove is_permutation(bars.map(bar => bar.buffers), groups) by {
     permutation_map(bars, unsorted, bar => bar.buffers)
   }
 
   prove is_grouped(bars.map(bar => bar.buffers), folding.buffer_partners)
   prove every bar in bars { spans_lifetimes(bar, frame, steps, step_count) }
-  place_on_tracks(edit bars)
+  place_on_tracks(edit bars, frame.has_sizes)
   bars
 }
 
-fn place_on_tracks(edit bars: List<Bar>) {
+fn place_on_tracks(edit bars: List<Bar>, should_fill_gaps: Bool) {
   claim bars.size == (old bars).size
   claim every at, bar in bars {
     bar.buffers == (old bars)[at].buffers and bar.span == (old bars)[at].span and bar.track >= 0
@@ -63,7 +67,20 @@ fn place_on_tracks(edit bars: List<Bar>) {
   claim bars.map(bar => bar.buffers) == (old bars).map(bar => bar.buffers)
   claim are_apart(bars)
 
-  for at, track in tracks.pack(bars.map(bar => bar.span)) { bars[at].track = track }
+  spans = bars.map(bar => bar.span)
+  numbers = if should_fill_gaps { tracks.pack_into_gaps(spans) } else { tracks.pack(spans) }
+  for at, track in numbers { bars[at].track = track }
+}
+
+// Each track takes as much as its largest bar.
+pub fn size_tracks(bars: [Bar]) -> List<Int> {
+  var sizes = List<Int>()
+  for bar in bars {
+    sizes.grow_to(bar.track + 1, 0)
+    sizes[bar.track] = max(sizes[bar.track], bar.bytes)
+  }
+
+  sizes
 }
 
 // Folded buffers are used at the same steps, so either one's lifetime stands for both.
@@ -73,5 +90,11 @@ fn bar_for(buffers: [Int], frame: Frame, folding: Folding, steps: [Int], step_co
   proved require is_group(buffers, folding.buffer_partners)
   claim result.buffers == buffers and spans_lifetimes(result, frame, steps, step_count)
 
-  Bar { buffers, span: tracks.lifetime(frame.buffers[buffers[0]], steps, step_count), track: 0 }
+  bytes = buffers.sum(id => frame.buffers[id].bytes)
+  Bar {
+    buffers,
+    bytes,
+    span: tracks.lifetime(frame.buffers[buffers[0]], steps, step_count),
+    track: 0,
+  }
 }

@@ -1,7 +1,7 @@
 // Puts the stages together: removes, folds, orders and packs a frame, ready to be shown.
 part harm
 
-import ./bars { Bar, are_apart, pack_bars, spans_lifetimes }
+import ./bars { Bar, are_apart, pack_bars, size_tracks, spans_lifetimes }
 import ./fold { Folding }
 import ./frame { Buffer, Frame, are_twins, eye_of }
 import ./groups { groups_of, is_grouped, positions_in }
@@ -20,8 +20,9 @@ pub data Plan {
   steps: List<Int>,          // The step of each pass.
   columns: List<List<Int>>,  // The pass, or the folded pair, at each step.
   bars: List<Bar>,
-  alive: List<Int>,   // How many buffers are alive at each step.
-  memory: List<Int>,  // Their bytes. Without sizes, this is the same as `alive`.
+  track_sizes: List<Int>,  // In bytes.
+  alive: List<Int>,        // How many buffers are alive at each step.
+  memory: List<Int>,       // Their bytes. Without sizes, this is the same as `alive`.
   crowded_step: Int,
   is_fewest: Bool,      // Whether it's certain that no order of these columns is less crowded.
   is_kept: List<Bool>,  // For each of the passes that were described.
@@ -31,7 +32,9 @@ pub data Plan {
 
 pub fn Plan.peak(self) -> Int { @memory[@crowded_step] }
 
-pub fn Plan.track_count(self) -> Int { Set.of(@bars.map(bar => bar.track)).size }
+pub fn Plan.track_count(self) -> Int { @track_sizes.size }
+
+pub fn Plan.allocated(self) -> Int { @track_sizes.sum() }
 
 // Whether each pass is in one column, which is at its step and has no other pass but its partner.
 spec fn has_own_steps(plan: Plan) -> Bool {
@@ -109,8 +112,10 @@ pub fn make(described: Frame, should_fold: Bool, effort: Int = order.default_eff
   // `is_fewest` is about the search's peak, so that has to be the one that's shown.
   if memory[crowded_step] != chosen.order.peak { panic("the order was chosen for other buffers") }
 
+  bars = pack_bars(frame, folding, steps, columns.size)
   Plan {
-    bars: pack_bars(frame, folding, steps, columns.size),
+    track_sizes: size_tracks(bars),
+    bars,
     crowded_step,
     is_fewest: chosen.is_fewest,
     frame,

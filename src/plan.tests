@@ -227,6 +227,7 @@ test "a plan has only as many tracks as bars that overlap, with no gaps" (
   overlaps =
     List.filled_by(plan.columns.size, step => plan.bars.count(bar => bar.span.covers(step)))
   expect plan.track_count() == overlaps.max()
+  expect plan.track_count() == Set.of(plan.bars.map(bar => bar.track)).size
   expect plan.bars.all(bar => bar.track < plan.track_count())
 }
 
@@ -272,4 +273,39 @@ test "after a narrow search, a plan only says that it needs the least memory if 
   }
 
   expect missed_count > 50 and certain_count > 50
+}
+
+// The names on each track, in the order that they were placed.
+fn tracks_of(text: Str) -> List<Text> {
+  plan = make(parse(text), true)
+  List.filled_by(plan.track_count(), track => {
+    plan.bars.filter(bar => bar.track == track).map(bar => wording.bar_label(plan, bar)).join(" ")
+  })
+}
+
+test "bars are placed largest first, then earliest, then longest, then as named" {
+  frame = "output late\npass a writes short y x\npass b reads x y writes late\n"
+  expect tracks_of(frame + "size 4 short x y late") == ["y", "x", "short late"]
+  expect tracks_of("size 4 short x y late\n" + frame) == ["x", "y", "short late"]
+  expect tracks_of(frame + "size 4 short x y\nsize 5 late") == ["late short", "y", "x"]
+}
+
+test "a folded bar is as large as both eyes" {
+  frame = "pass a writes y x.L x.R\noutput y\nsize 4 x.L x.R\n"
+  expect tracks_of(frame + "size 7 y") == ["x ×2", "y"]
+  expect tracks_of(frame + "size 8 y") == ["y", "x ×2"]
+  expect make(parse(frame + "size 7 y"), true).track_sizes == [8, 7]
+}
+
+test "each track takes as much as its largest bar, which is enough for any step" (
+  seed: u32,
+  should_fold: Bool,
+) {
+  plan = make(with_sizes(scrambled_frame(seed, 8), seed), should_fold)
+  for track, size in plan.track_sizes {
+    bars = plan.bars.filter(bar => bar.track == track)
+    expect size == bars.map(bar => bar.buffers.sum(id => plan.frame.buffers[id].bytes)).max()
+  }
+
+  expect plan.memory.all(bytes => bytes <= plan.allocated())
 }

@@ -11,6 +11,10 @@ pub fn Span.covers(self, step: Int) -> Bool { @first <= step <= @last }
 
 pub spec fn Span.is_within(self, step_count: Int) -> Bool { 0 <= @first and @last < step_count }
 
+pub spec fn Span.is_apart_from(self, other: Span) -> Bool {
+  @last < other.first or other.last < @first
+}
+
 // A buffer is alive from its first use to its last. An input is there from the start, and an output
 // stays to the end.
 pub spec fn is_alive(buffer: Buffer, steps: [Int], step: Int) -> Bool {
@@ -111,4 +115,45 @@ pub fn pack(spans: [Span]) -> List<Int> {
   }
 
   tracks
+}
+
+// The steps at which a track is taken.
+type Track { spans: List<Span> }
+  claim every b in 0..@spans.size {
+    every a in 0..b { @spans[a].last < @spans[b].first }
+  }
+
+// Where the span would go among the track's, or none if it overlaps one.
+fn Track.gap_for(self, span: Span) -> Int? {
+  at = @spans.partition_point(taken => taken.last < span.first)
+  if at == @spans.size or span.last < @spans[at].first { at } else { none }
+}
+
+// Gives each span in turn the lowest track where it overlaps nothing. Unlike `pack`, it can put a
+// span ahead of those that a track already has, but it's several times slower.
+pub fn pack_into_gaps(spans: [Span]) -> List<Int> {
+  claim result.size == spans.size
+  claim every track in result { track >= 0 }
+  claim every b in 0..spans.size {
+    every a in 0..b {
+      if result[a] == result[b] { spans[a].is_apart_from(spans[b]) }
+    }
+  }
+
+  var numbers = List<Int>(), tracks = List<Track>()
+  for span in spans { numbers.push(place(edit tracks, span)) }
+  numbers
+}
+
+// Adds the span to the first track that has room, or else to a new one, and returns its number.
+fn place(edit tracks: List<Track>, span: Span) -> Int {
+  for number in 0..tracks.size {
+    if tracks[number].gap_for(span) is some(at) {
+      tracks[number].spans.insert(at, span)
+      return number
+    }
+  }
+
+  tracks.push(Track { spans: [span] })
+  tracks.size - 1
 }

@@ -22,3 +22,16 @@ test "there are only as many tracks as spans that overlap" (ends: List<(SmallSte
   most = List.filled_by(12, step => spans.count(span => span.covers(step))).max()
   expect Set.of(pack(spans)).size == most
 }
+
+test "each span gets the lowest track that's free, in any order" (
+  ends: List<(SmallStep, SmallStep)>,
+) {
+  spans = ends.map(((a, b)) => Span { first: min(a, b), last: max(a, b) })
+  var taken = Set<(Int, Int)>()
+  for at, track in pack_into_gaps(spans) {
+    steps = List.filled_by(12, step => step).filter(step => spans[at].covers(step))
+    for lower in 0..track { expect steps.any(step => taken.has((lower, step))) }
+    expect not steps.any(step => taken.has((track, step)))
+    taken.extend(steps.map(step => (track, step)))
+  }
+}
