@@ -275,6 +275,130 @@ test "a pass can't read what it draws over" with scenarios {
   })
 }
 
+test "a folded pair takes both eyes' memory, and a removed buffer takes none" with scenarios {
+  description = """
+    input lens
+    output panel
+    pass prepass.L writes depth.L
+    pass prepass.R writes depth.R
+    pass opaque.L writes color.L depth.L
+    pass opaque.R writes color.R depth.R
+    pass show_depth reads depth.L writes debug
+    pass warp reads color.L color.R lens writes panel
+    size 2064x2208x8 color.L color.R debug
+    size 2064x2208x4x4 depth.L depth.R
+    size 4128x2208x4 panel
+    size 4096 lens
+    """
+  expect_plan(description, """
+    Headset frame
+    5 passes in 3 steps, 6 buffers on 3 tracks.
+    Most crowded: 208.63 MiB in 5 buffers alive at step 2, opaque ×2. No order of these steps needs less.
+    The tracks take 208.63 MiB.
+
+    step  alive     MiB  pass
+       1      3  139.09  prepass ×2
+       2      5  208.63  opaque ×2
+       3      4  104.32  warp
+
+    track  from  to     MiB  buffer
+        1     1   2  139.08  depth ×2
+        1     3   3   34.77  panel
+        2     2   3   69.54  color ×2
+        3     1   3    0.01  lens
+
+    Removed passes: show_depth.
+    Removed buffers: debug.
+
+    """)
+}
+
+test "the order and the mark go by memory, and not by the count" with scenarios {
+  description = """
+    output color
+    pass cast writes raw
+    pass filter reads raw writes shadow
+    pass probes writes a b c
+    pass blend reads a b c writes sky
+    pass light reads shadow sky writes color
+    size 4096x4096x4 raw
+    size 512x512x4 a b c shadow
+    size 1024x1024x4 sky
+    size 1024x1024x8 color
+    """
+  expect_plan(description, """
+    Headset frame
+    5 passes in 5 steps, 7 buffers on 5 tracks.
+    Most crowded: 65.00 MiB in 2 buffers alive at step 2, filter. No order of these steps needs less.
+    The tracks take 71.00 MiB.
+
+    step  alive    MiB  pass
+       1      1  64.00  cast
+       2      2  65.00  filter
+       3      4   4.00  probes
+       4      5   8.00  blend
+       5      3  13.00  light
+
+    track  from  to    MiB  buffer
+        1     1   2  64.00  raw
+        1     3   4   1.00  a
+        1     5   5   8.00  color
+        2     4   5   4.00  sky
+        3     2   5   1.00  shadow
+        4     3   4   1.00  b
+        5     3   4   1.00  c
+
+    """)
+}
+
+test "twins that differ in size stay apart" with scenarios {
+  description = """
+    output panel
+    pass opaque.L writes color.L depth.L
+    pass opaque.R writes color.R depth.R
+    pass warp reads color.L color.R writes panel
+    size 1024x1024x8 color.L
+    size 2048x1024x4 color.R
+    size 1024x1024x4 depth.L panel
+    size 1024x1024x4x4 depth.R
+    """
+  expect_plan(description, """
+    Headset frame
+    3 passes in 3 steps, 5 buffers on 3 tracks.
+    Most crowded: 24.00 MiB in 2 buffers alive at step 1, opaque.R. No order of these steps needs less.
+    The tracks take 28.00 MiB.
+
+    step  alive    MiB  pass
+       1      2  24.00  opaque.R
+       2      3  20.00  opaque.L
+       3      3  20.00  warp
+
+    track  from  to    MiB  buffer
+        1     1   1  16.00  depth.R
+        1     2   3   8.00  color.L
+        2     1   3   8.00  color.R
+        3     2   2   4.00  depth.L
+        3     3   3   4.00  panel
+
+    Not folded (opaque): depth.L and depth.R differ in size.
+
+    """)
+}
+
+test "even a buffer that would be removed needs a size" with scenarios {
+  description = """
+    pass light writes hdr
+    pass tone reads hdr writes ldr
+    pass probe reads hdr writes histogram
+    output ldr
+    size 1024x1024x4 hdr ldr
+    """
+  with_tool(() => {
+    expect run_command("--text", input: description)
+      == refusal(1, "line 3: `histogram` has no size; once one buffer has, they all need one")
+  })
+}
+
 table Word    | text: Str {
   pass        | "\npass"
   output      | "\noutput"

@@ -265,6 +265,8 @@ test "after a narrow search, a plan only says that it needs the least memory if 
       plan = make(described, true, effort)
       if plan.can_stay_under(plan.peak()) {
         expect not plan.says_fewest()
+        expect wording.crowding(plan)
+          .ends_with("That's the least found; another order may need less.")
         missed_count += 1
       } else if plan.says_fewest() {
         certain_count += 1

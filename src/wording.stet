@@ -1,7 +1,7 @@
 // The names and sentences that describe a plan, and the plan as plain text.
 import unicode
 import ./bars { Bar }
-import ./frame { stem_of }
+import ./frame { mib, stem_of }
 import ./plan { Plan }
 
 // A folded pair goes by its stem.
@@ -18,6 +18,22 @@ pub fn bar_label(plan: Plan, bar: Bar) -> Text {
   label(plan.frame.buffers[bar.buffers[0]].name, bar.buffers.size)
 }
 
+// Rounded up to two decimals, so that nothing seems to need less than it does.
+pub fn in_mib(bytes: Int) -> Text {
+  hundredths = bytes.mul_div(100, mib, :ceiling) else panic("it's smaller than the bytes")
+  "{hundredths / 100}.{(hundredths % 100).zero_pad(2)}"
+}
+
+test in_mib {
+  1                         => "0.01"
+  262_144                   => "0.25"
+  262_145                   => "0.26"
+  1_048_575                 => "1.00"
+  1_048_576                 => "1.00"
+  1_048_577                 => "1.01"
+  4_611_686_018_427_387_905 => "4398046511104.01"
+}
+
 pub fn title(plan: Plan) -> Text { plan.frame.title else "Headset frame" }
 
 pub fn totals(plan: Plan) -> Text {
@@ -27,16 +43,24 @@ pub fn totals(plan: Plan) -> Text {
   "{passes} in {steps}, {buffers} on {plan.track_count().with_noun("track", "tracks")}."
 }
 
-pub fn crowding(plan: Plan) -> Text {
-  count = plan.peak().with_noun("buffer", "buffers")
-  moment = "step {plan.crowded_step + 1}, {pass_label(plan, plan.crowded_step)}"
-  verdict = if plan.is_fewest {
-    "No order of these steps needs fewer."
-  } else {
-    "That's the fewest found; another order may need fewer."
-  }
+table verdict(has_sizes: Bool, is_certain: Bool) -> Str {
+  false | true  => "No order of these steps needs fewer."
+  false | false => "That's the fewest found; another order may need fewer."
+  true  | true  => "No order of these steps needs less."
+  true  | false => "That's the least found; another order may need less."
+}
 
-  "Most crowded: {count} alive at {moment}. {verdict}"
+pub fn crowding(plan: Plan) -> Text {
+  count = plan.alive[plan.crowded_step].with_noun("buffer", "buffers")
+  amount = if plan.frame.has_sizes { "{in_mib(plan.peak())} MiB in {count}" } else { count }
+  moment = "step {plan.crowded_step + 1}, {pass_label(plan, plan.crowded_step)}"
+  "Most crowded: {amount} alive at {moment}. {verdict(plan.frame.has_sizes, plan.is_fewest)}"
+}
+
+// The heading's last sentence, if the frame has sizes.
+pub fn allocation(plan: Plan) -> Text? {
+  if not plan.frame.has_sizes { return none }
+  "The tracks take {in_mib(plan.allocated())} MiB."
 }
 
 // What was removed, and which chains weren't folded.
@@ -58,27 +82,32 @@ pub fn notes(plan: Plan) -> List<Text> {
   lines
 }
 
+// Numbers and then a name, with a column for MiB between them if the frame has sizes.
+fn row(plan: Plan, numbers: [Text], size: Text, name: Text) -> List<Text> {
+  if plan.frame.has_sizes { numbers + [size, name] } else { numbers + [name] }
+}
+
+fn as_table(rows: [List<Text>]) -> Text {
+  unicode.format_table(rows, List.filled(rows[0].size - 1, unicode.Align.right))
+}
+
 pub fn as_text(plan: Plan) -> Text {
-  var steps: List<List<Text>> = [["step", "alive", "pass"]]
+  var steps: List<List<Text>> = [row(plan, ["step", "alive"], "MiB", "pass")]
   for step, alive in plan.alive {
-    steps.push(["{step + 1}", "{alive}", pass_label(plan, step)])
+    steps.push(
+      row(plan, ["{step + 1}", "{alive}"], in_mib(plan.memory[step]), pass_label(plan, step))
+    )
   }
 
-  var bars: List<List<Text>> = [["track", "from", "to", "buffer"]]
-  for bar in plan.bars.sorted_by(each_bar => each_bar.track) {
-    bars.push([
-      "{bar.track + 1}",
-      "{bar.span.first + 1}",
-      "{bar.span.last + 1}",
-      bar_label(plan, bar),
-    ])
+  var bars: List<List<Text>> = [row(plan, ["track", "from", "to"], "MiB", "buffer")]
+  for bar in plan.bars.sorted_by(each_bar => (each_bar.track, each_bar.span.first)) {
+    numbers = [bar.track, bar.span.first, bar.span.last].map(index => "{index + 1}")
+    bars.push(row(plan, numbers, in_mib(bar.bytes), bar_label(plan, bar)))
   }
 
-  heading = [title(plan), totals(plan), crowding(plan)].join("\n") + "\n"
+  var heading = [title(plan), totals(plan), crowding(plan)].join("\n") + "\n"
+  if allocation(plan) is some(sentence) { heading.add("{sentence}\n") }
   footer = notes(plan).map(note => "\n{note}").join("")
-  [
-    heading,
-    unicode.format_table(steps, [:right, :right, :left]),
-    unicode.format_table(bars, [:right, :right, :right, :left]),
-  ].join("\n") + if footer == "" { "" } else { "{footer}\n" }
+  [heading, as_table(steps), as_table(bars)].join("\n")
+    + if footer == "" { "" } else { "{footer}\n" }
 }
