@@ -5,13 +5,13 @@ import unicode/wrapping
 import ./bars { Bar }
 import ./frame { eye_of }
 import ./layout {
-  Layout, crowding_height, label_offset, margin, text_width, track_height, tracks_left,
+  Layout, caption_line_height, crowding_height, label_offset, line_height, margin, text_width,
+  track_height,
 }
 import ./plan { Plan }
 import ./wording
 
 const style: Html = embed "style.html"
-const line_height = 19
 const max_note_width = 1100
 
 // These are also the names of classes in the style sheet.
@@ -43,7 +43,14 @@ pub fn draw(plan: Plan) -> Text {
     width = max(width, text_width(note) + 2 * margin)  // One long name can't be wrapped.
   }
 
+  var allocation: Html = ""
+  if wording.allocation(plan) is some(sentence) {
+    allocation = "<text class='quiet' x='{margin}' y='104'>{sentence}</text>\n"
+    width = max(width, text_width(sentence) + 2 * margin)
+  }
+
   height = legend_y + 34 + notes.size * line_height
+  rows = lanes(plan, layout) + crowding(plan, layout) + passes(plan, layout) + bars(plan, layout)
   svg: Html = """
     <svg xmlns="http://www.w3.org/2000/svg" width="{width}" height="{height}" viewBox="0 0 {width} {height}">
     <title>{wording.title(plan)}</title>
@@ -51,26 +58,35 @@ pub fn draw(plan: Plan) -> Text {
     <text class="title" x="{margin}" y="42">{wording.title(plan)}</text>
     <text class="quiet" x="{margin}" y="66">{wording.totals(plan)}</text>
     <text class="alarm" x="{margin}" y="85">{wording.crowding(plan)}</text>
-    {lanes(plan, layout)}{crowding(plan, layout)}{passes(plan, layout)}{bars(plan, layout)}
+    {allocation}{rows}
     {legend(legend_y)}{note_lines}</svg>
 
     """
   svg.xml()
 }
 
-fn row_label(text: Str, y: Int) -> Html {
-  "<text class='quiet' x='{tracks_left - 8}' y='{y + 4}' text-anchor='end'>{text}</text>\n"
+// Draws the lines of a caption one above another, with the last at `y`.
+fn stacked(lines: [Text], y: Int, draw_line: fn(Str, Int) -> Html) -> List<Html> {
+  List.filled_by(
+    lines.size,
+    at => draw_line(lines[at], y - (lines.size - 1 - at) * caption_line_height),
+  )
+}
+
+fn row_label(layout: Layout, text: Str, y: Int) -> Html {
+  "<text class='quiet' x='{layout.tracks_left - 8}' y='{y + 4}' text-anchor='end'>{text}</text>\n"
 }
 
 fn lanes(plan: Plan, layout: Layout) -> List<Html> {
   var parts = List<Html>()
-  width = layout.tracks_right - tracks_left
+  width = layout.tracks_right - layout.tracks_left
   for track in 0..plan.track_count() {
     y = layout.track_y(track)
-    parts.push(row_label("track {track + 1}", y))
+    caption = wording.track_caption(plan, track)
+    parts.append(stacked(caption, y, (line, line_y) => row_label(layout, line, line_y)))
     if track % 2 == 0 {
       parts.push("""
-        <rect class="lane" x="{tracks_left}" y="{y - 26}" width="{width}" height="{track_height}"/>
+        <rect class="lane" x="{layout.tracks_left}" y="{y - 26}" width="{width}" height="{track_height}"/>
         """)
     }
   }
@@ -78,24 +94,28 @@ fn lanes(plan: Plan, layout: Layout) -> List<Html> {
   parts
 }
 
-// A column for the buffers that are alive at each step, and the mark on the most crowded.
+// A column for each step's memory, or its count without sizes, and the mark on the most crowded.
 fn crowding(plan: Plan, layout: Layout) -> List<Html> {
   bottom = layout.crowding_bottom
   mark_x = layout.step_xs[plan.crowded_step]
   top = layout.passes_y - 17
-  var parts: List<Html> = [row_label("alive", bottom - 8)]
+  width = layout.mark_width
+  var parts: List<Html> = [row_label(layout, "alive", bottom - 8)]
   parts.push("""
-    <rect class="crowded" x="{mark_x - 22}" y="{top}" width="44" height="{bottom + 6 - top}" rx="8"/>
+    <rect class="crowded" x="{mark_x - width / 2}" y="{top}" width="{width}" height="{bottom + 6 - top}" rx="8"/>
     <text class="alarm" x="{mark_x}" y="{bottom + 24}" text-anchor="middle">most crowded</text>
 
     """)
-  for step, count in plan.alive {
+  for step, bytes in plan.memory {
     x = layout.step_xs[step]
-    height = (count * crowding_height).ceil_div(plan.peak())
-    (fill, ink) = if count == plan.peak() { ("peak", "alarm") } else { ("count", "quiet") }
+    height = bytes.mul_div(crowding_height, plan.peak(), :ceiling) else panic("the peak isn't 0")
+    (fill, ink) = if bytes == plan.peak() { ("peak", "alarm") } else { ("count", "quiet") }
+    caption = stacked(wording.column_caption(plan, step), bottom - height - 5, (line, y) => """
+      <text class="{ink}" x="{x}" y="{y}" text-anchor="middle">{line}</text>
+      """)
     parts.push("""
       <g class="alive"><rect class="{fill}" x="{x - 14}" y="{bottom - height}" width="28" height="{height}"/>
-      <text class="{ink}" x="{x}" y="{bottom - height - 5}" text-anchor="middle">{count}</text></g>
+      {caption}</g>
 
       """)
   }
@@ -114,8 +134,8 @@ fn passes(plan: Plan, layout: Layout) -> List<Html> {
   }
 
   y = layout.passes_y
-  var parts: List<Html> = [row_label("passes", y)]
-  parts.push("<path class='rail' d='M{tracks_left} {y}H{layout.tracks_right}'/>\n")
+  var parts: List<Html> = [row_label(layout, "passes", y)]
+  parts.push("<path class='rail' d='M{layout.tracks_left} {y}H{layout.tracks_right}'/>\n")
   for step, column in plan.columns {
     x = layout.step_xs[step]
     names = column.map(pass => plan.frame.passes[pass])
@@ -167,7 +187,7 @@ fn draw_bar(plan: Plan, layout: Layout, bar: Bar) -> Html {
   names = bar.buffers.map(id => plan.frame.buffers[id].name)
   y = layout.track_y(bar.track)
   first_x = layout.step_xs[bar.span.first]
-  from = if buffer.is_input { tracks_left } else { first_x - 12 }
+  from = if buffer.is_input { layout.tracks_left } else { first_x - 12 }
   to = if buffer.is_output { layout.tracks_right } else { layout.step_xs[bar.span.last] + 12 }
   var dots = List<Html>()
   for (kind, users) in [(Dot.write, buffer.writers), (Dot.read, buffer.readers)] {
@@ -179,7 +199,7 @@ fn draw_bar(plan: Plan, layout: Layout, bar: Bar) -> Html {
   """
     <g class="buffer"><title>{names.join(" and ")}</title>
     {strands(from, to, y, tints_of(buffer.name, names.size))}{dots}
-    <text class="name" x="{first_x + label_offset}" y="{y - 11}">{wording.bar_label(plan, bar)}</text></g>
+    <text class="name" x="{first_x + label_offset}" y="{y - 11}">{wording.bar_caption(plan, bar)}</text></g>
 
     """
 }

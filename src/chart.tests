@@ -33,3 +33,17 @@ test "the page is wide enough for a long name in a note" {
   svg = chart_of("pass a writes x\npass {name}\noutput x")
   expect svg.contains("viewBox=\"0 0 {text_width("{name}.") + 2 * margin} ")
 }
+
+const two_passes = "pass light writes hdr\npass tone reads hdr writes ldr\noutput ldr\n"
+
+test "sizes are shown by each bar, track and column, and in the heading" {
+  svg = chart_of(two_passes + "size 1024x1024x8 hdr\nsize 1024x1024x4 ldr")
+  text = each("hdr, 8.00 MiB", "4.00 MiB", "12.00 MiB", "2 buffers", "The tracks take 12.00 MiB.")
+  expect svg.count(">{text}<") == 1
+}
+
+test "a column is red only if it ties with the most memory to the byte" {
+  frame = two_passes + "pass warp reads ldr writes panel\noutput panel\nsize 4096 hdr ldr\n"
+  expect chart_of(frame + "size 4096 panel").count("class=\"peak\"") == 2
+  expect chart_of(frame + "size {each(4095, 4097)} panel").count("class=\"peak\"") == 1
+}

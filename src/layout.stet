@@ -4,13 +4,16 @@ import ./plan { Plan }
 import ./wording
 
 pub const margin = 28
-pub const tracks_left = 92
 pub const track_height = 38
 pub const crowding_height = 64
+pub const line_height = 19
+pub const caption_line_height = 15
 
 // How far a buffer's name starts from its bar's first step.
 pub const label_offset = 9
 
+const min_tracks_left = 92
+const min_mark_width = 44
 const min_step_width = 58
 const roomy_step_width = 120
 const min_width = 820
@@ -18,11 +21,13 @@ const heading_height = 104
 
 pub data Layout {
   step_xs: List<Int>,
+  tracks_left: Int,
   tracks_right: Int,
   width: Int,
   passes_y: Int,
   tracks_bottom: Int,
   crowding_bottom: Int,
+  mark_width: Int,
 }
 
 // All text is in a fixed-width font, whose characters are a little over 0.6 of its size.
@@ -35,20 +40,32 @@ fn slanted_reach(plan: Plan, step: Int) -> Int {
   text_width(wording.pass_label(plan, step)) * 71 / 100 + 24
 }
 
+// The widest of `count` captions, with a gap on both sides. Without sizes, they need no extra room.
+fn room_for_sizes(plan: Plan, count: Int, caption: fn(Int) -> List<Text>) -> Int {
+  if not plan.frame.has_sizes { return 0 }
+  var widest = 0
+  for at in 0..count {
+    for line in caption(at) { widest = max(widest, text_width(line)) }
+  }
+
+  widest + 16
+}
+
 // Each step's position, and then the tracks' right edge. A step is widened where a buffer's name
 // would otherwise run into the next one on its track.
-fn step_edges(plan: Plan) -> List<Int> {
+fn step_edges(plan: Plan, tracks_left: Int, column_width: Int) -> List<Int> {
   ending_at = plan.bars.group_by(bar => bar.span.last)
-  var edges: List<Int> = [tracks_left + 30]
+  var edges: List<Int> = [tracks_left + max(30, column_width / 2)]
 
   // A short frame spreads out to use the page.
   even_share = (min_width - margin - edges[0]) / plan.columns.size
-  step_width = even_share.clamp(min_step_width, roomy_step_width)
+  step_width = max(even_share.clamp(min_step_width, roomy_step_width), column_width)
   for step in 0..plan.columns.size {
     var next = edges[step] + step_width
     if ending_at.get(step) is some(bars) {
       for bar in bars {
-        label_end = edges[bar.span.first] + label_offset + text_width(wording.bar_label(plan, bar))
+        label_end =
+          edges[bar.span.first] + label_offset + text_width(wording.bar_caption(plan, bar))
         next = max(next, label_end + 5)
       }
     }
@@ -60,7 +77,11 @@ fn step_edges(plan: Plan) -> List<Int> {
 }
 
 pub fn Layout.new(plan: Plan) -> Layout {
-  edges = step_edges(plan)
+  caption_width =
+    room_for_sizes(plan, plan.track_count(), track => wording.track_caption(plan, track))
+  tracks_left = max(min_tracks_left, caption_width)
+  column_width = room_for_sizes(plan, plan.columns.size, step => wording.column_caption(plan, step))
+  edges = step_edges(plan, tracks_left, column_width)
   tracks_right = edges[plan.columns.size]
   headings_width = max(
     text_width(wording.title(plan), 20),
@@ -73,15 +94,19 @@ pub fn Layout.new(plan: Plan) -> Layout {
     names_height = max(names_height, reach)
   }
 
-  passes_y = heading_height + names_height
+  // Sizes add a line to the heading, and one to the columns' captions.
+  extra_line = if plan.frame.has_sizes { line_height } else { 0 }
+  passes_y = heading_height + extra_line + names_height
   tracks_bottom = passes_y + 26 + plan.track_count() * track_height
   Layout {
     step_xs: edges[..plan.columns.size],
+    tracks_left,
     tracks_right,
     width: max(min_width, right + margin),
     passes_y,
     tracks_bottom,
-    crowding_bottom: tracks_bottom + 30 + crowding_height,
+    crowding_bottom: tracks_bottom + 30 + extra_line + crowding_height,
+    mark_width: max(min_mark_width, column_width),
   }
 }
 

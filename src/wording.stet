@@ -19,7 +19,7 @@ pub fn bar_label(plan: Plan, bar: Bar) -> Text {
 }
 
 // Rounded up to two decimals, so that nothing seems to need less than it does.
-pub fn in_mib(bytes: Int) -> Text {
+fn in_mib(bytes: Int) -> Text {
   hundredths = bytes.mul_div(100, mib, :ceiling) else panic("it's smaller than the bytes")
   "{hundredths / 100}.{(hundredths % 100).zero_pad(2)}"
 }
@@ -32,6 +32,24 @@ test in_mib {
   1_048_576                 => "1.00"
   1_048_577                 => "1.01"
   4_611_686_018_427_387_905 => "4398046511104.01"
+}
+
+// The text over a bar in the picture.
+pub fn bar_caption(plan: Plan, bar: Bar) -> Text {
+  name = bar_label(plan, bar)
+  if plan.frame.has_sizes { "{name}, {in_mib(bar.bytes)} MiB" } else { name }
+}
+
+// The lines beside a track in the picture.
+pub fn track_caption(plan: Plan, track: Int) -> List<Text> {
+  name = "track {track + 1}"
+  if plan.frame.has_sizes { [name, "{in_mib(plan.track_sizes[track])} MiB"] } else { [name] }
+}
+
+// The lines over a step's column, at the bottom of the picture.
+pub fn column_caption(plan: Plan, step: Int) -> List<Text> {
+  if not plan.frame.has_sizes { return ["{plan.alive[step]}"] }
+  ["{in_mib(plan.memory[step])} MiB", plan.alive[step].with_noun("buffer", "buffers")]
 }
 
 pub fn title(plan: Plan) -> Text { plan.frame.title else "Headset frame" }
