@@ -8,7 +8,7 @@ import ./layout {
   Layout, caption_line_height, crowding_height, label_offset, line_height, margin, text_width,
   track_height,
 }
-import ./plan { Plan }
+import ./plan { Budget, Plan }
 import ./wording
 
 const style: Html = embed "style.html"
@@ -28,7 +28,7 @@ fn tints_of(first_name: Str, count: Int) -> List<Tint> {
   }
 }
 
-pub fn draw(plan: Plan) -> Text {
+pub fn draw(plan: Plan, budget: Budget? = none) -> Text {
   layout = Layout(plan)
   legend_y = layout.crowding_bottom + 62
   note_width = min(layout.width - 2 * margin, max_note_width)
@@ -44,8 +44,9 @@ pub fn draw(plan: Plan) -> Text {
   }
 
   var allocation: Html = ""
-  if wording.allocation(plan) is some(sentence) {
-    allocation = "<text class='quiet' x='{margin}' y='104'>{sentence}</text>\n"
+  if wording.allocation(plan, budget) is some(sentence) {
+    ink = if budget is some(limit) and not plan.is_within(limit) { "alarm" } else { "quiet" }
+    allocation = "<text class='{ink}' x='{margin}' y='104'>{sentence}</text>\n"
     width = max(width, text_width(sentence) + 2 * margin)
   }
 

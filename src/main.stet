@@ -13,9 +13,10 @@ data Options {
   out: cli.FileOrDash?,   // save to this file instead of printing
   text: Bool,             // write the plan as text instead of SVG
   no_fold: Bool,          // keep the eyes apart, even where they match
+  budget: plan.Budget?,   // exit with 3 if the tracks take more than N MiB
 }
 
-Options is cli.Cli { file as "FILE", out as "-o --out" }
+Options is cli.Cli { file as "FILE", out as "-o --out", budget as "--budget N" }
 
 // Whether saving to `out` would replace the description. One that came by a pipe or by standard
 // input has no name, so its file can only be told by what it holds.
@@ -25,7 +26,8 @@ fn would_overwrite(out: Path, source: Path?, description: [u8]) -> Bool {
   stat.kind == :file and stat.size == description.size and io.read(out) == description
 }
 
-fn run(options: Options) {
+// Returns the exit code, once the chart is printed or saved.
+fn run(options: Options) -> u8 {
   source = options.file?.path()
   out = options.out?.path()
   bytes = io.reader_or_stdin(source).read_all()
@@ -35,9 +37,15 @@ fn run(options: Options) {
     fail cli.invalid("passchart", "--out would overwrite the frame's description")
   }
 
+  budget = options.budget
+  if budget is not none and not described.has_sizes {
+    fail cli.invalid("passchart", "--budget needs sizes, and this frame has no `size` line")
+  }
+
   planned = plan.make(described, not options.no_fold)
-  output = if options.text { wording.as_text(planned) } else { chart.draw(planned) }
+  output = if options.text { wording.as_text(planned, budget) } else { chart.draw(planned, budget) }
   io.save_or_print(out, add => add(output))
+  if budget is some(limit) and not planned.is_within(limit) { 3 } else { 0 }
 }
 
 fn report_mistake(mistake: parse.Mistake) -> u8 {
@@ -47,12 +55,10 @@ fn report_mistake(mistake: parse.Mistake) -> u8 {
 
 fn main() -> u8 {
   run(cli.read<Options>("passchart")) catch failure {
-    return match failure {
+    match failure {
       cli.Error(e) => cli.report(e)
       parse.Mistake(mistake) => report_mistake(mistake)
       io.Error(e) => io.report(2, "passchart: {e}")
     }
   }
-
-  0
 }

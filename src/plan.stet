@@ -3,7 +3,7 @@ part harm
 
 import ./bars { Bar, are_apart, pack_bars, size_tracks, spans_lifetimes }
 import ./fold { Folding }
-import ./frame { Buffer, Frame, are_twins, eye_of }
+import ./frame { Buffer, Frame, are_twins, eye_of, mib }
 import ./groups { groups_of, is_grouped, positions_in }
 import ./order
 import ./prune {
@@ -12,6 +12,8 @@ import ./prune {
 }
 import ./symmetry { matches_exactly }
 import ./tracks { is_alive, memory_at }
+
+pub type Budget = Int where it >= 1  // In MiB.
 
 pub data Plan {
   // What's left of the frame. Passes and buffers are numbered as in this.
@@ -35,6 +37,12 @@ pub fn Plan.peak(self) -> Int { @memory[@crowded_step] }
 pub fn Plan.track_count(self) -> Int { @track_sizes.size }
 
 pub fn Plan.allocated(self) -> Int { @track_sizes.sum() }
+
+pub fn Plan.is_within(self, budget: Budget) -> Bool {
+  claim result == (@track_sizes.sum() <= budget * mib)
+
+  @allocated().ceil_div(mib) <= budget  // A huge budget's bytes wouldn't fit in an Int.
+}
 
 // Whether each pass is in one column, which is at its step and has no other pass but its partner.
 spec fn has_own_steps(plan: Plan) -> Bool {

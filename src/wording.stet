@@ -2,7 +2,7 @@
 import unicode
 import ./bars { Bar }
 import ./frame { mib, stem_of }
-import ./plan { Plan }
+import ./plan { Budget, Plan }
 
 // A folded pair goes by its stem.
 fn label(first_name: Str, count: Int) -> Text {
@@ -76,9 +76,11 @@ pub fn crowding(plan: Plan) -> Text {
 }
 
 // The heading's last sentence, if the frame has sizes.
-pub fn allocation(plan: Plan) -> Text? {
+pub fn allocation(plan: Plan, budget: Budget?) -> Text? {
   if not plan.frame.has_sizes { return none }
-  "The tracks take {in_mib(plan.allocated())} MiB."
+  total = "The tracks take {in_mib(plan.allocated())} MiB"
+  limit = budget else return "{total}."
+  "{total}, {if plan.is_within(limit) { "within" } else { "over" }} the budget of {limit} MiB."
 }
 
 // What was removed, and which chains weren't folded.
@@ -109,7 +111,7 @@ fn as_table(rows: [List<Text>]) -> Text {
   unicode.format_table(rows, List.filled(rows[0].size - 1, unicode.Align.right))
 }
 
-pub fn as_text(plan: Plan) -> Text {
+pub fn as_text(plan: Plan, budget: Budget?) -> Text {
   var steps: List<List<Text>> = [row(plan, ["step", "alive"], "MiB", "pass")]
   for step, alive in plan.alive {
     steps.push(
@@ -124,7 +126,7 @@ pub fn as_text(plan: Plan) -> Text {
   }
 
   var heading = [title(plan), totals(plan), crowding(plan)].join("\n") + "\n"
-  if allocation(plan) is some(sentence) { heading.add("{sentence}\n") }
+  if allocation(plan, budget) is some(sentence) { heading.add("{sentence}\n") }
   footer = notes(plan).map(note => "\n{note}").join("")
   [heading, as_table(steps), as_table(bars)].join("\n")
     + if footer == "" { "" } else { "{footer}\n" }
