@@ -3,6 +3,8 @@
 
 It reads only what a person would see: where the heads, bars, dots and numbers are.
 """
+import collections
+import hashlib
 import itertools
 import os
 import random
@@ -10,6 +12,9 @@ import subprocess
 import xml.etree.ElementTree as ElementTree
 
 SVG = "{http://www.w3.org/2000/svg}"
+MIB = 2**20
+Bar = collections.namedtuple("Bar", "size xs named_at y")
+unsized_charts = hashlib.sha256()
 
 
 def twin(name):
@@ -40,16 +45,31 @@ def random_frame(rng, stages, slip_rate, overdraw_rate=0):
     return passes, inputs, {buffers[-1], twin(buffers[-1])}
 
 
-def describe(passes, inputs, outputs):
+def random_sizes(rng, passes, inputs):
+    """Many are equal or a byte apart, and a few twins differ."""
+    choices = [1, 4096, MIB, MIB + 1, 2 * MIB, 2064 * 2208 * 8, 2**rng.choice([23, 30, 36])]
+    choices += [rng.randint(1, 64 * MIB) for _ in range(4)]
+    sizes = {}
+    for name in sorted(inputs.union(*(writes for _, writes in passes.values()))):
+        is_like_twin = twin(name) in sizes and rng.random() < 0.95
+        sizes[name] = sizes[twin(name)] if is_like_twin else rng.choice(choices)
+    return sizes
+
+
+def in_mib(size):
+    return "%d.%02d MiB" % divmod(-(-size * 100 // MIB), 100)
+
+
+def describe(passes, inputs, outputs, sizes):
     lines = ["input " + " ".join(sorted(inputs)), "output " + " ".join(sorted(outputs))]
     for name, (reads, writes) in passes.items():
         read_part = " reads " + " ".join(sorted(reads)) if reads else ""
         lines.append(f"pass {name}{read_part} writes " + " ".join(sorted(writes)))
-    return "\n".join(lines)
+    return "\n".join(lines + [f"size {size} {name}" for name, size in sizes.items()])
 
 
-def can_stay_under(limit, dots, draws, inputs, outputs):
-    """Whether any order of the chart's columns keeps fewer than `limit` buffers alive."""
+def can_stay_under(limit, dots, draws, inputs, outputs, weights):
+    """Whether any order of the chart's columns keeps the weight that's alive under `limit`."""
     uses = {buffer: {x for _, x in marks} for buffer, marks in dots.items()}
     earlier = {x: set() for xs in uses.values() for x in xs}
     for buffer, marks in dots.items():
@@ -58,8 +78,9 @@ def can_stay_under(limit, dots, draws, inputs, outputs):
                 earlier[x].add(writer)
 
     def alive(done, x):
-        return sum((buffer in inputs or x in xs or not xs.isdisjoint(done))
-                   and (buffer in outputs or not xs <= done) for buffer, xs in uses.items())
+        return sum(weights[buffer] for buffer, xs in uses.items()
+                   if (buffer in inputs or x in xs or not xs.isdisjoint(done))
+                   and (buffer in outputs or not xs <= done))
 
     beginnings = {frozenset()}
     for _ in earlier:
@@ -68,11 +89,51 @@ def can_stay_under(limit, dots, draws, inputs, outputs):
     return bool(beginnings)
 
 
-def check(passes, inputs, outputs, options, try_all_orders=True):
+def check_labels(chart):
+    """No label leaves the page or touches another."""
+    boxes, slanted = [], []
+    for text in chart.iter(SVG + "text"):
+        font = 20 if text.get("class") == "title" else 12
+        width = len(text.text) * font * 0.61
+        if text.get("transform"):
+            x, y = map(int, text.get("transform").split("(")[1].split(")")[0].split())
+            slanted.append((y - (width + font) * 0.71, y + 3, x - font, x + width * 0.71 + 3))
+            continue
+        anchor = {None: 0, "middle": 0.5, "end": 1}[text.get("text-anchor")]
+        left = int(text.get("x")) - width * anchor
+        boxes.append((int(text.get("y")) - font, int(text.get("y")) + 3, left, left + width))
+
+    # The passes' names are parallel, so one box around them all will do.
+    boxes.append(tuple(pick(sides) for pick, sides in zip((min, max, min, max), zip(*slanted))))
+    to_the_left = []
+    for box in sorted(boxes, key=lambda box: box[2]):
+        top, bottom, left, right = box
+        assert 0 <= top and bottom <= int(chart.get("height")), "a label is off the page"
+        assert 0 <= left and right <= int(chart.get("width")), "a label is off the page"
+        to_the_left = [other for other in to_the_left if other[3] > left]
+        assert all(other[1] <= top or bottom <= other[0] for other in to_the_left), "labels collide"
+        to_the_left.append(box)
+
+
+def check_tracks(chart, bars):
+    """Places the bars again, and returns the bytes that the tracks take."""
+    labels = {int(text.get("y")) - 4: text.text for text in chart.findall(SVG + "text")}
+    rows = sorted({bar.y for bar in bars})
+    taken, largest = {y: set() for y in rows}, dict.fromkeys(rows, 0)
+    for bar in sorted(bars, key=lambda bar: (-bar.size, bar.xs[0], -len(bar.xs), bar.named_at)):
+        assert bar.y == next(y for y in rows if taken[y].isdisjoint(bar.xs)), "the wrong track"
+        taken[bar.y].update(bar.xs)
+        largest[bar.y] = max(largest[bar.y], bar.size)
+    assert all(labels[y] == in_mib(largest[y]) for y in rows)
+    return sum(largest.values())
+
+
+def check(passes, inputs, outputs, options, try_all_orders=True, sizes={}, budget=None):
     """Returns how many folded passes the chart has."""
+    description = describe(passes, inputs, outputs, sizes)
     run = subprocess.run(
-        [os.environ["PROGRAM"], *options], input=describe(passes, inputs, outputs).encode(),
-        stdout=subprocess.PIPE, check=True, timeout=120)
+        [os.environ["PROGRAM"], *options, *(["--budget", str(budget)] if budget else [])],
+        input=description.encode(), stdout=subprocess.PIPE, timeout=120)
     chart = ElementTree.fromstring(run.stdout)
     groups = lambda kind: chart.findall(f"{SVG}g[@class='{kind}']")
     names = lambda group: group.find(SVG + "title").text.split(" and ")
@@ -107,6 +168,8 @@ def check(passes, inputs, outputs, options, try_all_orders=True):
 
     assert sorted(n for group in groups("buffer") for n in names(group)) == sorted(dots)
     tracks, alive = {}, dict.fromkeys(columns, 0)
+    weights, memory, sized_bars = sizes or dict.fromkeys(dots, 1), dict.fromkeys(columns, 0), []
+    named_at = {word: at for at, word in reversed(list(enumerate(description.split())))}
     for group in groups("buffer"):
         circles, strands = group.findall(SVG + "circle"), group.findall(SVG + "rect")
         assert len(strands) == len(names(group))
@@ -122,22 +185,53 @@ def check(passes, inputs, outputs, options, try_all_orders=True):
             assert covered[-1] == (columns[-1] if name in outputs else max(uses))
             for x in covered:
                 alive[x] += 1
+                memory[x] += weights[name]
+        if sizes:
+            size = sum(map(sizes.get, names(group)))
+            assert group.find(SVG + "text").text.endswith(", " + in_mib(size))
+            first_named = min(map(named_at.get, names(group)))
+            sized_bars.append(Bar(size, covered, first_named, int(circles[0].get("cy"))))
 
     for bars in tracks.values():
         bars.sort()
         assert all(a[1] < b[0] for a, b in zip(bars, bars[1:])), "bars overlap on a track"
 
-    numbers = [group.find(SVG + "text") for group in groups("alive")]
-    assert {int(number.get("x")): int(number.text) for number in numbers} == alive
+    crowded = max(columns, key=memory.get)
+    peak = memory[crowded]
+    assert len(groups("alive")) == len(columns)
+    for x, group in zip(columns, groups("alive")):
+        count = f"{alive[x]} buffer" + "s" * (alive[x] != 1)
+        caption = [in_mib(memory[x]), count] if sizes else [str(alive[x])]
+        shown = [(int(text.get("x")), text.text) for text in group.findall(SVG + "text")]
+        assert shown == [(x, line) for line in caption]
+        column = group.find(SVG + "rect")
+        assert (column.get("class") == "peak") == (memory[x] == peak)
+        assert int(column.get("height")) == -(-64 * memory[x] // peak)
     mark = chart.find(f"{SVG}rect[@class='crowded']")
-    assert int(mark.get("x")) + int(mark.get("width")) // 2 == max(columns, key=alive.get)
+    assert int(mark.get("x")) + int(mark.get("width")) // 2 == crowded
+    check_labels(chart)
 
-    peak, heading = max(alive.values()), chart.find(f"{SVG}text[@class='alarm']").text
-    assert heading.startswith(f"Most crowded: {peak} buffer")
+    is_over = False
+    if sizes:
+        total = check_tracks(chart, sized_bars)
+        assert peak <= total
+        is_over = budget is not None and total > budget * MIB
+        side = "over" if is_over else "within"
+        verdict = f", {side} the budget of {budget} MiB" if budget else ""
+        sentence = chart.findall(SVG + "text")[3]
+        assert sentence.text == f"The tracks take {in_mib(total)}{verdict}."
+        assert (sentence.get("class") == "alarm") == is_over
+    else:
+        unsized_charts.update(run.stdout)
+    assert run.returncode == (3 if is_over else 0)
+
+    heading = chart.find(f"{SVG}text[@class='alarm']").text
+    amount = f"{in_mib(peak)} in " if sizes else ""
+    assert heading.startswith(f"Most crowded: {amount}{alive[crowded]} buffer")
     if try_all_orders:
-        assert heading.endswith("No order of these steps needs fewer.")
-        assert not can_stay_under(peak, dots, draws, inputs, outputs), "another order needs fewer"
-        assert can_stay_under(peak + 1, dots, draws, inputs, outputs)
+        assert heading.endswith(f"No order of these steps needs {'less' if sizes else 'fewer'}.")
+        assert not can_stay_under(peak, dots, draws, inputs, outputs, weights), "not the best order"
+        assert can_stay_under(peak + 1, dots, draws, inputs, outputs, weights)
     return len(pairs)
 
 
@@ -155,3 +249,20 @@ for seed in range(12):
 # Far larger than any real frame. The last is too large to search at all.
 for stages, overdraw_rate in itertools.product((150, 1000, 6000), (0, 0.9)):
     check(*random_frame(random.Random(stages), stages, 0.02, overdraw_rate), [], try_all_orders=False)
+
+# This came from the last version that had no sizes. Change it only to redraw such charts.
+assert unsized_charts.hexdigest() == "e932db4de5f55497638c39f29130355f975f1baa4be17a9a2b70a50fd2ea53cd"
+
+folded = 0
+for seed in range(300):
+    rng = random.Random(seed)
+    frame = random_frame(rng, 1 + seed % 25, 0.05, seed % 2 * 0.9)
+    sizes = random_sizes(rng, *frame[:2])
+    folded += check(*frame, [], sizes=sizes, budget=2**rng.randint(4, 14))
+    check(*frame, ["--no-fold"], sizes=sizes)
+assert folded > 100, folded
+
+for stages in (110, 1000, 6000):
+    rng = random.Random(stages)
+    frame = random_frame(rng, stages, 0.02)
+    check(*frame, [], try_all_orders=stages == 110, sizes=random_sizes(rng, *frame[:2]))
