@@ -123,10 +123,16 @@ type Track { spans: List<Span> }
     every a in 0..b { @spans[a].last < @spans[b].first }
   }
 
-// Where the span would go among the track's, or none if it overlaps one.
-fn Track.gap_for(self, span: Span) -> Int? {
+// Adds the span, or returns false if it overlaps one that's there.
+fn Track.try_add(edit self, span: Span) -> Bool {
+  claim result == every taken in old @spans { taken.is_apart_from(span) }
+  claim every taken in old @spans { @spans.has(taken) }
+  claim if result { @spans.has(span) } else { @spans == old @spans }
+
   at = @spans.partition_point(taken => taken.last < span.first)
-  if at == @spans.size or span.last < @spans[at].first { at } else { none }
+  if at < @spans.size and @spans[at].first <= span.last { return false }
+  @spans.insert(at, span)
+  true
 }
 
 // Gives each span in turn the lowest track where it overlaps nothing. Unlike `pack`, it can put a
@@ -141,17 +147,30 @@ pub fn pack_into_gaps(spans: [Span]) -> List<Int> {
   }
 
   var numbers = List<Int>(), tracks = List<Track>()
-  for span in spans { numbers.push(place(edit tracks, span)) }
+  for at, span in spans {
+    invariant numbers.size == at
+    invariant every a in 0..at {
+      0 <= numbers[a] < tracks.size and tracks[numbers[a]].spans.has(spans[a])
+    }
+
+    numbers.push(place(edit tracks, span))
+  }
+
   numbers
 }
 
 // Adds the span to the first track that has room, or else to a new one, and returns its number.
 fn place(edit tracks: List<Track>, span: Span) -> Int {
-  for number in 0..tracks.size {
-    if tracks[number].gap_for(span) is some(at) {
-      tracks[number].spans.insert(at, span)
-      return number
+  claim 0 <= result < tracks.size and tracks[result].spans.has(span)
+  claim tracks.size >= (old tracks).size
+  claim every number, track in old tracks {
+    every taken in track.spans {
+      tracks[number].spans.has(taken) and (number != result or taken.is_apart_from(span))
     }
+  }
+
+  for number in 0..tracks.size {
+    if tracks[number].try_add(span) { return number }
   }
 
   tracks.push(Track { spans: [span] })
