@@ -16,6 +16,22 @@ pub spec fn spans_lifetimes(bar: Bar, frame: Frame, steps: [Int], step_count: In
   }
 }
 
+// Whether the bar is as large as its buffer, or as both eyes' together.
+pub spec fn holds_buffers(bar: Bar, frame: Frame) -> Bool {
+  bar.bytes == bar.buffers.sum(id => frame.buffers.get(id).map(buffer => Int(buffer.bytes)) else 0)
+}
+
+pub spec fn fit_tracks(bars: [Bar], sizes: [Int]) -> Bool {
+  every bar in bars { sizes.get(bar.track) is some(size) and bar.bytes <= size }
+}
+
+// Whether no track takes more than a bar on it needs.
+pub spec fn fill_tracks(bars: [Bar], sizes: [Int]) -> Bool {
+  every track, size in sizes {
+    size >= 0 and (size == 0 or any bar in bars { bar.track == track and bar.bytes == size })
+  }
+}
+
 // Whether no two bars on a track share a step.
 pub spec fn are_apart(bars: [Bar]) -> Bool {
   every b in 0..bars.size {
@@ -37,6 +53,7 @@ pub fn pack_bars(frame: Frame, folding: Folding, steps: [Int], step_count: Size)
     bar.track >= 0 and spans_lifetimes(bar, frame, steps, step_count)
   }
 
+  claim every bar in result { holds_buffers(bar, frame) }
   claim are_apart(result)
 
   groups = groups_of(folding.buffer_partners)
@@ -54,6 +71,7 @@ pub fn pack_bars(frame: Frame, folding: Folding, steps: [Int], step_count: Size)
 
   prove is_grouped(bars.map(bar => bar.buffers), folding.buffer_partners)
   prove every bar in bars { spans_lifetimes(bar, frame, steps, step_count) }
+  prove every bar in bars { holds_buffers(bar, frame) }
   place_on_tracks(edit bars, frame.has_sizes)
   bars
 }
@@ -64,6 +82,7 @@ fn place_on_tracks(edit bars: List<Bar>, should_fill_gaps: Bool) {
     bar.buffers == (old bars)[at].buffers and bar.span == (old bars)[at].span and bar.track >= 0
   }
 
+  claim every at, bar in bars { bar.bytes == (old bars)[at].bytes }
   claim bars.map(bar => bar.buffers) == (old bars).map(bar => bar.buffers)
   claim are_apart(bars)
 
@@ -74,6 +93,8 @@ fn place_on_tracks(edit bars: List<Bar>, should_fill_gaps: Bool) {
 
 // Each track takes as much as its largest bar.
 pub fn size_tracks(bars: [Bar]) -> List<Int> {
+  claim fit_tracks(bars, result) and fill_tracks(bars, result)
+
   var sizes = List<Int>()
   for bar in bars {
     sizes.grow_to(bar.track + 1, 0)
@@ -89,6 +110,7 @@ fn bar_for(buffers: [Int], frame: Frame, folding: Folding, steps: [Int], step_co
   proved require every step in steps { 0 <= step < step_count }
   proved require is_group(buffers, folding.buffer_partners)
   claim result.buffers == buffers and spans_lifetimes(result, frame, steps, step_count)
+  claim holds_buffers(result, frame)
 
   bytes = buffers.sum(id => frame.buffers[id].bytes)
   Bar {

@@ -87,6 +87,13 @@ spec fn is_occupied(plan: Plan, bar: Bar, step: Int) -> Bool {
   }
 }
 
+// The buffers that are alive at a step never need more than was allocated for the tracks.
+spec fn never_runs_out(plan: Plan) -> Bool {
+  every step in 0..plan.columns.size {
+    memory_at(plan.frame.buffers, plan.steps, step) <= plan.track_sizes.sum()
+  }
+}
+
 proof fn pictures_are_safe(described: Frame, plan: Plan) {
   require described.has_all_users(), keeps_what_contributes(described, plan.is_kept)
   require is_remainder(plan.frame, described, plan.is_kept),

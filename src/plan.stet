@@ -1,16 +1,18 @@
 // Puts the stages together: removes, folds, orders and packs a frame, ready to be shown.
-part harm
+part harm, memory_proofs
 
-import ./bars { Bar, are_apart, pack_bars, size_tracks, spans_lifetimes }
+import ./bars {
+  Bar, are_apart, fill_tracks, fit_tracks, holds_buffers, pack_bars, size_tracks, spans_lifetimes,
+}
 import ./fold { Folding }
 import ./frame { Buffer, Frame, are_twins, eye_of, mib }
-import ./groups { groups_of, is_grouped, positions_in }
+import ./groups { groups_of, is_group, is_grouped, positions_in }
 import ./order
 import ./prune {
   has_kept_user, is_remainder, is_trimmed, is_used, keeps_what_contributes, new_id, unkept_passes,
   unused_buffers,
 }
-import ./symmetry { matches_exactly }
+import ./symmetry { are_paired, matches_exactly }
 import ./tracks { is_alive, memory_at }
 
 pub type Budget = Int where it >= 1  // In MiB.
@@ -92,6 +94,11 @@ pub fn make(described: Frame, should_fold: Bool, effort: Int = order.default_eff
   claim every step in 0..result.columns.size {
     result.memory[step] == memory_at(result.frame.buffers, result.steps, step)
   }
+
+  // Each track is as large as its largest bar, and together they're enough for any step.
+  claim every bar in result.bars { holds_buffers(bar, result.frame) }
+  claim fit_tracks(result.bars, result.track_sizes) and fill_tracks(result.bars, result.track_sizes)
+  claim never_runs_out(result) by { memory_is_enough(result) }
 
   claim every bytes in result.memory { bytes <= result.peak() }
   claim every step in 0..result.crowded_step { result.memory[step] < result.peak() }
