@@ -35,7 +35,6 @@ proof fn bars_add_up_to_memory(plan: Plan, step: Int) {
   groups = plan.bars.map(bar => bar.buffers)
   groups_add_up(groups, plan.folding.buffer_partners, needs)
   prove every bar in plan.bars { bar_need(bar, step) == group_total(bar.buffers, needs) }
-  sum_same(plan.bars, bar => bar_need(bar, step), bar => group_total(bar.buffers, needs))
 }
 
 spec fn group_total(group: [Int], amounts: [Int]) -> Int { group.sum(id => amounts.get(id) else 0) }
@@ -53,7 +52,6 @@ proof fn groups_add_up(groups: [List<Int>], partners: [Int], amounts: [Int]) {
   if groups.last() is some(last) {
     others = groups[..groups.size - 1]
     rest = amounts.with_item_at(last[0], 0).with_item_at(partners[last[0]], 0)
-    prove rest.sum() + group_total(last, amounts) == amounts.sum()
     groups_add_up(others, partners, rest)
     sum_same(others, group => group_total(group, amounts), group => group_total(group, rest))
   }

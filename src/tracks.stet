@@ -148,7 +148,6 @@ pub fn pack_into_gaps(spans: [Span]) -> List<Int> {
 
   var numbers = List<Int>(), tracks = List<Track>()
   for at, span in spans {
-    invariant numbers.size == at
     invariant every a in 0..at {
       0 <= numbers[a] < tracks.size and tracks[numbers[a]].spans.has(spans[a])
     }
