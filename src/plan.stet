@@ -95,6 +95,9 @@ pub fn make(described: Frame, should_fold: Bool, effort: Int = order.default_eff
     result.memory[step] == memory_at(result.frame.buffers, result.steps, step)
   }
 
+  // So without sizes, the mark goes by the count.
+  claim if result.frame.buffers.all(buffer => buffer.bytes == 1) { result.memory == result.alive }
+
   // Each track is as large as its largest bar, and together they're enough for any step.
   claim every bar in result.bars { holds_buffers(bar, result.frame) }
   claim fit_tracks(result.bars, result.track_sizes) and fill_tracks(result.bars, result.track_sizes)
