@@ -33,7 +33,8 @@
   earlier start goes first, then the longer, then the one named first. This may use extra tracks.
 - Bytes are added and compared exactly, and only rounded up to be shown. So two steps can show the
   same MiB though only one is red, and a table's figures may add up to more than its total.
-- The budget is for what the tracks take, which can be more than any step needs.
+- The budget is for what the tracks take, which can be more than any step needs. One of 2^63 MiB or
+  more is refused as out of range.
 - What a pass reads and what it writes are alive together, so they never share a track.
 - A buffer that a kept pass writes and nobody reads still counts while it's being written. An input
   that no kept pass reads is removed.

@@ -2,8 +2,9 @@
 
 `passchart` reads a description of one headset frame and draws it as an SVG. It removes the passes
 that contribute nothing, folds matching left-eye and right-eye chains together, and orders what's
-left to keep few image buffers alive at once. Passes run across the top, buffers are packed into
-tracks beneath them with dots for reads and writes, and the most crowded moment is marked.
+left to keep few image buffers alive at once, or little memory if they have sizes. Passes run across
+the top, buffers are packed into tracks beneath them with dots for reads and writes, and the most
+crowded moment is marked.
 
 ![The chart of examples/passthrough.frame](examples/passthrough.svg)
 
@@ -13,11 +14,15 @@ tracks beneath them with dots for reads and writes, and the most crowded moment 
     tmp/passchart examples/passthrough.frame -o examples/passthrough.svg
     tmp/passchart examples/passthrough.frame --text
     tmp/passchart examples/passthrough.frame --text --no-fold
+    cat examples/passthrough.frame examples/passthrough.sizes | tmp/passchart --text --budget 300
 
 With no file it reads standard input, and with no `-o` it prints. `--text` gives the same plan as
 tables. `--no-fold` keeps the eyes apart, to show what folding costs: the example needs 17 buffers
-at once folded, and 12 unfolded. It exits with 1 for a mistake in the description, and with 2 for a
-wrong option or a file that it can't read or write.
+at once folded, and 12 unfolded. `--budget N` says whether the tracks fit in N MiB.
+
+It exits with 1 for a mistake in the description, and with 2 for a wrong option, a budget for a
+frame without sizes, or a file that it can't read or write. If the tracks are over the budget, it
+still prints or saves the chart, and exits with 3.
 
 ## Describing a frame
 
@@ -42,30 +47,46 @@ wrong option or a file that it can't read or write.
 - A *chain* is the eye passes and eye buffers that are connected without going through anything
   shared. It's folded whole or not at all, and the chart says why one wasn't.
 - If both eyes of a pass write one shared buffer, the second draws over the first, so their chain
-  isn't folded. For a side-by-side target, name the halves, as in `panel.L` and `panel.R`.
+  isn't folded. For a side-by-side target, name the halves, as in `panel.L` and `panel.R`, at half
+  the size each.
+
+### Sizes
+
+    size 2064x2208x8 color.L color.R
+
+A size line can go anywhere. A size is one to four positive whole numbers joined by `x`, and their
+product is each buffer's bytes, up to 64 GiB. Once a frame has a size line, every buffer needs
+exactly one size.
+
+The order and the mark then go by memory, and twins fold only if their bytes are equal. The tracks
+are what you allocate, so each takes as much as its largest bar. Together they can take more than
+any step needs: the example's take 296.74 MiB, and its most crowded step has 261.97. Memory is shown
+in MiB, rounded up to two decimals.
 
 ## How far to trust it
 
-The proofs start from the frame as it was read, and stop at the plan: its steps, bars and counts.
-They're the claims on `make` in src/plan.stet, and they cover every run that makes a plan.
+The proofs start from the frame as it was read, and stop at the plan: its steps, bars, tracks,
+counts and bytes. They're the claims in src/plan.stet, and they cover every run that makes a plan.
 
 **Proved**
 - A pass is kept exactly when it writes an output, or writes something that a kept pass reads or
   later draws over. The plan has just those passes and the buffers that they use, with the names,
-  inputs, outputs, connections and drawing order that were described. It lists just the other
+  sizes, inputs, outputs, connections and drawing order that were described. It lists just the other
   passes and buffers as removed.
 - A buffer's lifetime is exactly from its first use to its last, or to the frame's edge for an input
   or an output.
-- The count at each step is the number of buffers alive then, with each eye's counted separately,
-  folded or not. The step that's chosen as most crowded is the first with the highest count.
+- The count and the memory at each step are the number and the bytes of the buffers alive then, with
+  each eye's counted separately, folded or not. The step that's chosen as most crowded is the first
+  with the most memory. A frame without sizes is read as having one byte in each buffer, and then
+  that's the first with the highest count.
 
 **Checked on every run,** which stops rather than draw a wrong chart. It's proved that no plan gets
 past the checks unless these hold.
 - Each step is given one place in the order.
 - Every pass that's kept comes after the passes whose output it reads or draws over.
 - Only twins are folded, such as `light.L` and `light.R`, and only as whole chains in which neither
-  eye uses the other's buffers. Swapping the folded eyes leaves every connection, input and output
-  as it was, and folding doesn't change which pass draws over which.
+  eye uses the other's buffers. Swapping the folded eyes leaves every connection, size, input and
+  output as it was, and folding doesn't change which pass draws over which.
 
 **Proved, given those checks**
 - Each output, and each pass that runs, gets the picture that was described, with no layer missing
@@ -75,18 +96,26 @@ past the checks unless these hold.
 - Every kept buffer is in one bar on a track, by itself or with its folded twin. The bar covers
   exactly that buffer's lifetime, and in a folded pair, each eye's.
 - Buffers in different bars on one track are never alive at the same step.
+- A bar is as large as its buffer, or both eyes' together. Every bar fits its track, and no track
+  takes more than its largest bar.
+- No step needs more than the tracks take, and a plan counts as within a budget exactly when they
+  take no more than that. So a frame that's within budget never needs more at any step.
 
 **Only tested,** mostly against slow, plain models on random frames
-- Reading the description, and refusing passes that wait in a circle.
+- Reading the description and its sizes, and refusing passes that wait in a circle.
 - That every description which is accepted gets a plan, and isn't stopped by a check.
 - That every matching chain is folded, and the reason that's given for one that isn't.
-- That no more tracks are used than needed, and none is skipped.
-- The order's quality. The chart says "No order of these steps needs fewer" only when the search has
-  ruled out all the others, as it usually can for a few dozen passes. Otherwise it says that this is
-  the fewest found. Frames of several thousand passes get a quick order, with no search, which can
-  be far from the fewest. The sentence is tested against all orders of the steps, folded and
-  unfolded, on frames of up to about 100 steps, and on small frames whose search is cut short. Each
-  run also checks that the search counted the same peak as the chart shows.
-- The picture and the text. A script reads the SVG back, and checks the rules on its bars, dots and
-  numbers. The text is tested on examples.
+- Which track a bar gets, and that none is skipped. Without sizes, no more are used than needed.
+- The order's quality. The chart says "No order of these steps needs fewer", or "less", only when the
+  search has ruled out all the others, as it usually can for a few dozen passes. Otherwise it says
+  that another order may do better. Frames of several thousand passes get a quick order, with no
+  search, which can be far from the best. The sentence is tested against all orders of the steps,
+  folded and unfolded, with sizes and without, on frames of up to about 100 steps, and on small
+  frames whose search is cut short. Each run also checks that the search counted the same peak as
+  the chart shows.
+- The picture, the text, rounding to MiB and the exit code. A script reads the SVG back, checks the
+  rules on its bars, dots, numbers and budget, and checks that no labels collide. The text is tested
+  on examples.
+- That a description without sizes gives the same chart as before there were sizes. The same script
+  compares about 600 charts with a digest of the old ones.
 - That `-o` doesn't replace the description. A script tries names, links, redirections and pipes.
