@@ -1,9 +1,13 @@
 # Notes
 
 ## Open questions about the spec
-- **Does a size line count toward which buffer is "named first"?** Today it does, like any other
-  line. So moving `size 4096 b a` to the top can swap the tracks of two bars that are alike in size,
-  start and length. The other way is to count only the lines that aren't sizes.
+- **What if a kept pass reads or draws over what the `last` pass writes?** No order keeps both rule 1
+  and rule 9, so today that's refused as a mistake on the `last` line, which names both passes. The
+  other way is to chart it with the named pass as late as it can go, which gives up rule 9.
+- **Should "No order of these steps needs fewer" count orders that break the `last` line?** Today it
+  does, by rule 6. So where the line raises the peak, the chart says "another order may need fewer",
+  or "less", even if none that ends with that pass does. The other way is a new sentence, such as
+  "No order that ends with warp needs fewer."
 
 ## Rules that must always hold
 1. Every kept pass comes after the passes whose output it reads or draws over.
@@ -16,10 +20,13 @@
    most buffers.
 5. A pass is kept exactly when it writes an output, or writes something that a kept pass reads or
    later draws over. It keeps all its connections.
-6. When the chart says that no order does better, none does.
+6. When the chart says that no order does better, none does, even one that ignores a `last` line.
 7. Every bar fits its track, so a frame that's called within budget never needs more than that at
    any step.
-8. A description without sizes gives the same chart as it did before there were sizes.
+8. A description without a `last` line gives the same chart as it did before there were such lines.
+   If it has no sizes either, that's the chart from before there were sizes.
+9. In every chart, the pass that's named last is in the final step, unless it was removed.
+10. A `last` line doesn't change which passes are removed or folded.
 
 ## Other rules
 - One mismatch unfolds a whole chain, even a spectator view that reads only one eye's picture.
@@ -30,7 +37,8 @@
   whatever that does to the count or to what the tracks take.
 - A track takes as much as its largest bar, and a folded bar is both eyes' bytes. Bars are placed
   largest first, each on the lowest-numbered track where it overlaps nothing. Among equal sizes, the
-  earlier start goes first, then the longer, then the one named first. This may use extra tracks.
+  earlier start goes first, then the longer, then the one named first, even if that's on a size
+  line. This may use extra tracks.
 - Bytes are added and compared exactly, and only rounded up to be shown. So two steps can show the
   same MiB though only one is red, and a table's figures may add up to more than its total.
 - The budget is for what the tracks take, which can be more than any step needs. One of 2^63 MiB or
@@ -55,7 +63,11 @@
 - Once a frame has a size line, every buffer needs exactly one size, even one that would be removed.
   A bad size, a size line with no buffer, a second size, a size for a name that no other kind of
   line has as a buffer, and a missing size are refused.
-- A buffer may be called `read`, `write`, `pass`, `input`, `output` or `size`.
+- A `last` line that names either eye of a folded pair puts the pair in the final step. If the eyes
+  aren't folded, it applies only to the one named. If its pass is removed, it has no effect.
+- A `last` line with no name or several, a second `last` line, and a name that no pass has are
+  refused. So `last warp` is refused if there are only `warp.L` and `warp.R`.
+- A buffer or a pass may be called `read`, `write`, `pass`, `input`, `output`, `size` or `last`.
 - Lines end in LF or CR LF. Any other line break is refused, even in the middle of a comment.
 - One mistake is reported, with its line where it has one, and nothing is written. Mistakes within a
   line come first, from the top, and then those between lines. A mistake in the description is
