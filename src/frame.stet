@@ -24,6 +24,7 @@ pub data Frame {
   passes: List<Text> = [],
   buffers: List<Buffer> = [],
   has_sizes: Bool = false,
+  last_pass: Int? = none,  // The position of the pass that has to take the final step.
 }
 
 // The eye that a pass or a buffer belongs to, or none if the eyes share it.

@@ -528,6 +528,25 @@ test "a budget has to be a positive whole number, and needs sizes" with scenario
   })
 }
 
+const mirrored = """
+  output panel desktop
+  pass light writes color
+  pass warp reads color writes panel
+  pass mirror reads color writes desktop
+
+  """
+
+test "a bad last line is refused, with its line" with scenarios {
+  with_tool(() => {
+    expect run_command("--text", input: mirrored + "last panel\n")
+      == refusal(1, "line 5: `panel` is named last, but there's no such pass")
+    expect run_command("--text", input: "last warp\n{mirrored}last mirror\n")
+      == refusal(1, "line 6: `warp` is already named last, on line 1")
+    expect run_command("--text", input: mirrored + "last mirror warp\n")
+      == refusal(1, "line 5: `last` needs exactly one pass after it")
+  })
+}
+
 table Word    | text: Str {
   pass        | "\npass"
   output      | "\noutput"

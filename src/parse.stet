@@ -7,6 +7,8 @@ pub data Mistake { line: Int?, message: Text }
 
 type Access = reads | writes
 
+data LastLine { line: Int, name: Text }
+
 type Parser {
   frame: Frame = Frame {},
   line: Int = 0,
@@ -15,6 +17,7 @@ type Parser {
   // Where each buffer is first named, other than for its size.
   buffer_lines: Map<Int, Int> = Map(),
   size_lines: Map<Int, Int> = Map(),  // Where each buffer is given its size.
+  last_line: LastLine? = none,
 }
 
 pub fn parse(text: Str) -> Frame {
@@ -31,6 +34,7 @@ pub fn parse(text: Str) -> Frame {
   }
 
   parser.check_for_cycle()
+  parser.frame.last_pass = parser.find_last_pass()
   parser.frame
 }
 
@@ -74,8 +78,11 @@ fn Parser.read_line(edit self, line: Str) {
     "output" => for name in words[1..] { @frame.buffers[@use_buffer(name)].is_output = true }
     "pass" => @read_pass(words[1], words[2..])
     "size" => @read_sizes(words[1..])
+    "last" => @read_last(words[1..])
     else => {
-      fail @mistake("expected `frame`, `input`, `output`, `pass` or `size`, but found `{keyword}`")
+      fail @mistake(
+        "expected `frame`, `input`, `output`, `pass`, `size` or `last`, but found `{keyword}`"
+      )
     }
   }
 }
@@ -176,6 +183,15 @@ fn Parser.connect(edit self, pass: Int, access: Access, name: Str) {
   }
 }
 
+fn Parser.read_last(edit self, words: [Str]) {
+  [name] = words else fail @mistake("`last` needs exactly one pass after it")
+  if @last_line is some(earlier) {
+    fail @mistake("`{earlier.name}` is already named last, on line {earlier.line}")
+  }
+
+  @last_line = LastLine { line: @line, name }
+}
+
 fn Parser.check_buffer(self, id: Int) {
   buffer = @frame.buffers[id]
   name = buffer.name
@@ -220,4 +236,12 @@ fn Parser.check_for_cycle(self) {
     names = (cycle.nodes + [cycle.nodes[0]]).map(pass => "`{@frame.passes[pass]}`")
     fail @mistake_in_pass(cycle.nodes[0], "passes wait in a circle: {names.join(" needs ")}")
   }
+}
+
+fn Parser.find_last_pass(self) -> Int? {
+  LastLine { line, name } = try @last_line
+  pass = @frame.passes.find(name)
+    else fail Mistake { line, message: "`{name}` is named last, but there's no such pass" }
+
+  pass
 }

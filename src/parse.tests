@@ -32,7 +32,7 @@ expect mistake_in("\u{feff}pass a writes x\r\noutput x\r\n") == "accepted"
 
 test "a mistake in a line is named" {
   expect mistake_in("\ndraw a")
-    == "2: expected `frame`, `input`, `output`, `pass` or `size`, but found `draw`"
+    == "2: expected `frame`, `input`, `output`, `pass`, `size` or `last`, but found `draw`"
   expect mistake_in("pass") == "1: `pass` needs a name after it"
   expect mistake_in("pass writes x") == "1: expected a name, but found `writes`"
   expect mistake_in("input .L") == "1: expected a name, but found `.L`"
@@ -129,4 +129,27 @@ test "each buffer needs exactly one size, and nothing else may have one" {
 
 test "a mistake in a buffer's use isn't blamed on its size line" {
   expect mistake_in("size 4 x\noutput x") == "2: no pass writes the output `x`"
+}
+
+test "a last line goes anywhere, and changes nothing else in the frame" {
+  var lines: List<Text> = ["pass a writes x", "pass b writes y", "output x y"]
+  plain = parse(lines.join("\n"))
+  lines.insert(each(0..4), "last b  # The warp.")
+  expect parse(lines.join("\n")) == Frame { ..plain, last_pass: 1 }
+}
+
+test "a pass or a buffer may be called last" {
+  text = "pass last writes last\noutput last\n"
+  expect parse(text).last_pass is none
+  expect parse(text + "last last").last_pass == 0
+}
+
+test "there's at most one last line, which names exactly one pass" {
+  expect mistake_in(one_buffer + each("last", "last # a", "last a b", "last a,a"))
+    == "3: `last` needs exactly one pass after it"
+  expect mistake_in("last a\n{one_buffer}last {each("a", "b")}")
+    == "4: `a` is already named last, on line 1"
+  name = each("x", "warp", "a.L", "reads")
+  expect mistake_in("{one_buffer}last {name}\npass warp.L\npass warp.R")
+    == "3: `{name}` is named last, but there's no such pass"
 }
