@@ -547,6 +547,16 @@ test "a bad last line is refused, with its line" with scenarios {
   })
 }
 
+test "a last pass that can't be last gets no chart, and is reported first" with scenarios {
+  with_tool(() => {
+    input = mirrored.replace("mirror reads color", "mirror reads panel") + "last warp"
+    message = "line 5: `warp` can't be last, since `mirror` reads or draws over what it writes"
+    expect run_command("-o out", input: input) == refusal(1, message)
+    expect run_command("-o out --budget 64", input: input) == refusal(1, message)
+    expect read_file("out") is none
+  })
+}
+
 table Word    | text: Str {
   pass        | "\npass"
   output      | "\noutput"

@@ -1,6 +1,7 @@
 // Reads a frame's description, and refuses one that can't be drawn. README.md has the format.
 import unicode
 import ./frame { Buffer, BufferBytes, Frame, graph_of }
+import ./prune { needed_passes }
 
 // `line` is none for a mistake in the frame as a whole.
 pub data Mistake { line: Int?, message: Text }
@@ -242,6 +243,16 @@ fn Parser.find_last_pass(self) -> Int? {
   LastLine { line, name } = try @last_line
   pass = @frame.passes.find(name)
     else fail Mistake { line, message: "`{name}` is named last, but there's no such pass" }
+
+  // A pass that relies on this one would have to run after it, unless it's removed. Folded eyes
+  // have matching connections, so looking at the one that's named covers its twin too.
+  is_kept = needed_passes(@frame)
+  for (follower, needed) in @frame.dependencies() {
+    if needed == pass and is_kept[follower] {
+      reason = "`{@frame.passes[follower]}` reads or draws over what it writes"
+      fail Mistake { line, message: "`{name}` can't be last, since {reason}" }
+    }
+  }
 
   pass
 }

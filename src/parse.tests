@@ -153,3 +153,18 @@ test "there's at most one last line, which names exactly one pass" {
   expect mistake_in("{one_buffer}last {name}\npass warp.L\npass warp.R")
     == "3: `{name}` is named last, but there's no such pass"
 }
+
+test "a pass can't be last if one that's kept relies on it" {
+  uses = each("reads x writes y", "writes depth y")
+  text = "last a\npass a writes x depth\npass b {uses}\noutput x\n"
+  expect mistake_in(text + "output y")
+    == "1: `a` can't be last, since `b` reads or draws over what it writes"
+  expect parse(text).last_pass == 0  // Here `b` is removed.
+}
+
+test "an eye can't be last if the other draws over it" {
+  text = "pass warp.L writes panel\npass warp.R writes panel\noutput panel\n"
+  expect mistake_in(text + "last warp.L")
+    == "4: `warp.L` can't be last, since `warp.R` reads or draws over what it writes"
+  expect parse(text + "last warp.R").last_pass == 1
+}

@@ -70,7 +70,7 @@ pub spec fn unused_buffers(frame: Frame, is_kept: [Bool]) -> List<Text> {
 }
 
 // A flag for each pass, which is set if an output depends on it.
-fn needed_passes(frame: Frame) -> List<Bool> {
+pub fn needed_passes(frame: Frame) -> List<Bool> {
   claim keeps_what_contributes(frame, result)
 
   outputs = frame.buffers.filter(buffer => buffer.is_output)
