@@ -63,6 +63,13 @@ pub fn with_sizes(take frame: Frame, seed: Int) -> Frame {
   frame
 }
 
+// The passes that nothing reads from or draws over, and so could be named last.
+pub fn possible_last_passes(frame: Frame) -> List<Int> {
+  List.filled_by(frame.passes.size, pass => pass).filter(pass => frame.buffers.all(buffer => {
+    not buffer.writers.has(pass) or (buffer.readers.is_empty() and buffer.writers.last() == pass)
+  }))
+}
+
 fn random_size(edit rng: random.Rng) -> BufferBytes {
   match rng.below(30) {
     0 => max_buffer_bytes

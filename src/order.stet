@@ -13,7 +13,8 @@ pub type Order {
   claim every step, pass in @sequence { @steps.get(pass) == step }
   claim every pass, step in @steps { @sequence.get(step) == pass }
 
-// `is_fewest` is set only if no order has a lower peak.
+// `is_fewest` is set only if no order has a lower peak, even one that ignores the frame's last
+// pass.
 pub data Choice { order: Order, is_fewest: Bool }
 
 // Roughly how many values one search may look at. It's counted and not timed, so that a frame
@@ -56,7 +57,14 @@ pub fn choose(frame: Frame, effort: Int = default_effort) -> Choice {
     best = order_of(frame, sequence)
   }
 
-  Choice { is_fewest: best.peak == certain_floor, order: best }
+  // Those searches only ruled out orders that end with the last pass, if there is one.
+  var is_fewest = best.peak == certain_floor
+  if is_fewest and frame.last_pass is not none and best.peak > search.lower_bound() {
+    any_order = Search(Frame { ..frame, last_pass: none }, best.steps)
+    is_fewest = any_order.run(best.peak - 1, width, takes_shortcuts: true) is :impossible
+  }
+
+  Choice { is_fewest, order: best }
 }
 
 fn order_of(frame: Frame, sequence: [Int]) -> Order {
@@ -77,8 +85,14 @@ fn first_guess(frame: Frame) -> Order {
   needs = graph_of(frame.passes.size, frame.dependencies())
   followers = needs.reversed()
   all = List.filled_by(frame.passes.size, pass => pass)
-  last_passes = all.filter(pass => followers.successors(pass).is_empty())
-  listed = order_of(frame, needs.postorder(all).map(pass => Int(pass)))
-  on_demand = order_of(frame, needs.postorder(last_passes).map(pass => Int(pass)))
+  unfollowed = all.filter(pass => followers.successors(pass).is_empty())
+  listed = order_of(frame, ending_with(frame.last_pass, needs.postorder(all)))
+  on_demand = order_of(frame, ending_with(frame.last_pass, needs.postorder(unfollowed)))
   if on_demand.peak < listed.peak { on_demand } else { listed }
+}
+
+// Moves `last` to the end, if there is one. Nothing needs it, so the order is still a legal one.
+fn ending_with(last: Int?, passes: [u32]) -> List<Int> {
+  others = passes.map(pass => Int(pass)).filter(pass => pass != last)
+  if last is some(pass) { others + [pass] } else { others }
 }

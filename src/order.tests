@@ -1,5 +1,5 @@
 import ./frame { Buffer }
-import ./helpers { random_frame, with_sizes }
+import ./helpers { possible_last_passes, random_frame, with_sizes }
 import ./parse { parse }
 import ./prune { prune }
 
@@ -13,6 +13,7 @@ fn alive_during(frame: Frame, done: [Int], pass: Int) -> Int {
 }
 
 fn may_run(frame: Frame, done: [Int], pass: Int) -> Bool {
+  if pass == frame.last_pass and done.size < frame.passes.size - 1 { return false }
   not done.has(pass) and frame.buffers.all(buffer => buffer.writers.all(writer => {
     is_needed = buffer.readers.has(pass) or (buffer.writers.has(pass) and writer < pass)
     done.has(writer) or not is_needed
@@ -158,4 +159,35 @@ test "four dozen passes with sizes get an order that's known to be the best" {
   chosen = choose(frame, effort: default_effort / 10)
   _ = play(frame, chosen.order)
   expect chosen.is_fewest
+}
+
+test "the last pass goes to the end, and the others keep their listed order" {
+  text = "last a\npass a writes x\npass b writes y\npass c writes z\noutput z y x"
+  chosen = choose(parse(text + each("", "\nsize 4096 x y z")), each(0, default_effort))
+  expect chosen.order.sequence == [1, 2, 0] and chosen.is_fewest
+}
+
+test "a last pass gets the best order that ends with it, and the fewest only if none beats that" {
+  set_time_limit(120s)
+  var costly_count = 0, free_count = 0
+  for seed in 0..200 {
+    plain = prune(random_frame(seed, 6)).frame
+    fewest = choose(plain).order.peak  // An earlier test checks this, on the same frames.
+    for last in possible_last_passes(plain) {
+      frame = Frame { ..plain, last_pass: last }
+      chosen = choose(frame)
+      expect play(frame, chosen.order) == chosen.order.peak
+      expect not can_stay_under(frame, [], chosen.order.peak)
+      expect chosen.is_fewest == (chosen.order.peak == fewest)
+      if chosen.is_fewest { free_count += 1 } else { costly_count += 1 }
+
+      for effort in [0, 400, 1000] {
+        hurried = choose(frame, effort)
+        expect play(frame, hurried.order) == hurried.order.peak
+        expect hurried.order.peak == fewest or not hurried.is_fewest
+      }
+    }
+  }
+
+  expect costly_count > 50 and free_count > 50
 }

@@ -40,10 +40,16 @@ fn is_better(a: Move, b: Move) -> Bool {
   (a.alive, a.total, a.ending, b.tie_break) < (b.alive, b.total, b.ending, a.tie_break)
 }
 
+// The pass that's named last is ordered as if it needed each of the others.
+fn waits_of_last_pass(frame: Frame) -> List<(Int, Int)> {
+  last = frame.last_pass else return []
+  List.filled_by(frame.passes.size, pass => (last, pass)).filter(pair => pair.1 != last)
+}
+
 // Where it makes no difference, passes keep the order that they have in `preferred_steps`.
 pub fn Search.new(frame: Frame, preferred_steps: [Int]) -> Search {
   pass_count = frame.passes.size
-  needs = graph_of(pass_count, frame.dependencies())
+  needs = graph_of(pass_count, frame.dependencies() + waits_of_last_pass(frame))
   var followers_left = List.filled(pass_count, 0), uses = List.filled(pass_count, List<Int>())
   for needed in needs.targets { followers_left[needed] += 1 }
   for id, buffer in frame.buffers {
