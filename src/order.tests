@@ -20,15 +20,22 @@ fn may_run(frame: Frame, done: [Int], pass: Int) -> Bool {
   }))
 }
 
-// Tries every way to go on from `done`, for one that stays under `limit`.
-fn can_stay_under(frame: Frame, done: [Int], limit: Int) -> Bool {
-  if done.size == frame.passes.size { return true }
-  for pass in 0..frame.passes.size {
-    fits = may_run(frame, done, pass) and alive_during(frame, done, pass) < limit
-    if fits and can_stay_under(frame, done + [pass], limit) { return true }
+// Follows every set of passes that can run first, for an order that stays under `limit`.
+fn can_stay_under(frame: Frame, limit: Int) -> Bool {
+  var beginnings = Set.of([List<Int>()])
+  for _ in frame.passes {
+    var longer = Set<List<Int>>()
+    for done in beginnings {
+      for pass in 0..frame.passes.size {
+        fits = may_run(frame, done, pass) and alive_during(frame, done, pass) < limit
+        if fits { longer.add((done + [pass]).sorted()) }
+      }
+    }
+
+    beginnings = longer
   }
 
-  false
+  not beginnings.is_empty()
 }
 
 // Runs the passes in this order, which has to be a legal one, and returns its peak.
@@ -70,7 +77,7 @@ test "a small frame gets the best of all its orders" {
     frame = prune(random_frame(seed, 6)).frame
     chosen = choose(frame)
     expect play(frame, chosen.order) == chosen.order.peak
-    expect chosen.is_fewest and not can_stay_under(frame, [], chosen.order.peak)
+    expect chosen.is_fewest and not can_stay_under(frame, chosen.order.peak)
     if chosen.order.peak < first_guess(frame).peak { improved_count += 1 }
   }
 
@@ -177,7 +184,7 @@ test "a last pass gets the best order that ends with it, and the fewest only if 
       frame = Frame { ..plain, last_pass: last }
       chosen = choose(frame)
       expect play(frame, chosen.order) == chosen.order.peak
-      expect not can_stay_under(frame, [], chosen.order.peak)
+      expect not can_stay_under(frame, chosen.order.peak)
       expect chosen.is_fewest == (chosen.order.peak == fewest)
       if chosen.is_fewest { free_count += 1 } else { costly_count += 1 }
 
