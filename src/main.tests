@@ -536,6 +536,151 @@ const mirrored = """
 
   """
 
+test "the pass that's named last takes the final step" with scenarios {
+  expect_plan(mirrored + "last warp\n", """
+    Headset frame
+    3 passes in 3 steps, 3 buffers on 3 tracks.
+    Most crowded: 3 buffers alive at step 3, warp. No order of these steps needs fewer.
+
+    step  alive  pass
+       1      1  light
+       2      2  mirror
+       3      3  warp
+
+    track  from  to  buffer
+        1     1   3  color
+        2     2   3  desktop
+        3     3   3  panel
+
+    """)
+}
+
+test "a folded pair takes the final step, and the budget goes by that order" with scenarios {
+  description = """
+    last warp.L
+    input lens
+    output panel.L panel.R exposure
+    pass opaque.L writes color.L depth.L
+    pass opaque.R writes color.R depth.R
+    pass warp.L reads color.L lens writes panel.L
+    pass warp.R reads color.R lens writes panel.R
+    pass meter reads color.L color.R writes histogram
+    pass adapt reads histogram writes exposure
+    size 1024x1024x8 color.L color.R
+    size 1024x1024x4x4 depth.L depth.R
+    size 1024x1024x4 panel.L panel.R
+    size 512x512x4 lens
+    size 256x4 histogram
+    size 4 exposure
+    """
+  expect_budgeted(description, budget: 50, exit_code: 0, expected: """
+    Headset frame
+    6 passes in 4 steps, 9 buffers on 4 tracks.
+    Most crowded: 49.00 MiB in 5 buffers alive at step 1, opaque ×2. No order of these steps needs less.
+    The tracks take 49.01 MiB, within the budget of 50 MiB.
+
+    step  alive    MiB  pass
+       1      5  49.00  opaque ×2
+       2      4  17.01  meter
+       3      5  17.01  adapt
+       4      6  25.01  warp ×2
+
+    track  from  to    MiB  buffer
+        1     1   1  32.00  depth ×2
+        1     2   3   0.01  histogram
+        1     4   4   8.00  panel ×2
+        2     1   4  16.00  color ×2
+        3     1   4   1.00  lens
+        4     3   4   0.01  exposure
+
+    """)
+}
+
+test "if the eyes aren't folded, only the one that's named goes last" with scenarios {
+  description = """
+    output panel.L panel.R
+    pass light writes color mask
+    pass warp.L reads color mask writes panel.L
+    pass warp.R reads color mask writes panel.R
+    last warp.R
+    size 1024x1024x8 color
+    size 1024x1024 mask
+    size 1024x1024x4 panel.L
+    size 1024x1024x2 panel.R
+    """
+  expect_plan(description, """
+    Headset frame
+    3 passes in 3 steps, 4 buffers on 4 tracks.
+    Most crowded: 15.00 MiB in 4 buffers alive at step 3, warp.R. No order of these steps needs less.
+    The tracks take 15.00 MiB.
+
+    step  alive    MiB  pass
+       1      2   9.00  light
+       2      3  13.00  warp.L
+       3      4  15.00  warp.R
+
+    track  from  to   MiB  buffer
+        1     1   3  8.00  color
+        2     2   3  4.00  panel.L
+        3     3   3  2.00  panel.R
+        4     1   3  1.00  mask
+
+    Not folded (warp): panel.L and panel.R differ in size.
+
+    """)
+}
+
+test "a last line doesn't keep a pass that contributes nothing" with scenarios {
+  description = """
+    output panel
+    pass light writes last
+    pass warp reads last writes panel
+    pass overlay reads last writes debug
+    last overlay
+    """
+  expect_plan(description, """
+    Headset frame
+    2 passes in 2 steps, 2 buffers on 2 tracks.
+    Most crowded: 2 buffers alive at step 2, warp. No order of these steps needs fewer.
+
+    step  alive  pass
+       1      1  light
+       2      2  warp
+
+    track  from  to  buffer
+        1     1   2  last
+        2     2   2  panel
+
+    Removed passes: overlay.
+    Removed buffers: debug.
+
+    """)
+}
+
+test "where a last line raises the peak, the chart doesn't deny a better order" with scenarios {
+  description = """
+    output panel desktop
+    pass warp writes panel scratch
+    pass mirror writes desktop
+    last warp
+    """
+  expect_plan(description, """
+    Headset frame
+    2 passes in 2 steps, 3 buffers on 3 tracks.
+    Most crowded: 3 buffers alive at step 2, warp. That's the fewest found; another order may need fewer.
+
+    step  alive  pass
+       1      1  mirror
+       2      3  warp
+
+    track  from  to  buffer
+        1     1   2  desktop
+        2     2   2  panel
+        3     2   2  scratch
+
+    """)
+}
+
 test "a bad last line is refused, with its line" with scenarios {
   with_tool(() => {
     expect run_command("--text", input: mirrored + "last panel\n")
@@ -561,6 +706,7 @@ table Word    | text: Str {
   pass        | "\npass"
   output      | "\noutput"
   input       | "\ninput"
+  last        | "\nlast"
   reads       | "reads"
   writes      | "writes"
   left        | "a.L"

@@ -123,6 +123,10 @@ pub fn make(described: Frame, should_fold: Bool, effort: Int = order.default_eff
     panic("a pass wasn't ordered after one that it draws over")
   }
 
+  if frame.last_pass is some(last) and steps[last] != columns.size - 1 {
+    panic("the pass that's named last isn't in the final step")
+  }
+
   alive = tracks.alive_counts(frame.buffers, steps, columns.size)
   memory = tracks.alive_bytes(frame.buffers, steps, columns.size)
   crowded_step = tracks.most_crowded(memory)
@@ -192,5 +196,6 @@ fn merge_passes(frame: Frame, groups: [List<Int>], group_of: [Int]) -> Frame {
       readers: Set.of(buffer.readers.map(pass => group_of[pass])).keys(),
     }),
     has_sizes: frame.has_sizes,
+    last_pass: frame.last_pass.map(pass => group_of[pass]),
   }
 }

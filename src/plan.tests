@@ -1,4 +1,4 @@
-import ./helpers { random_frame, scrambled_frame, with_sizes }
+import ./helpers { possible_last_passes, random_frame, scrambled_frame, with_sizes }
 import ./parse { parse }
 import ./wording
 
@@ -132,9 +132,11 @@ fn Plan.earlier_steps(self) -> List<u64> {
 
 // Whether any order of the plan's steps keeps fewer than `limit` bytes alive, or buffers if it has
 // no sizes. It follows every set of steps that can run first, and counts each eye's buffers from
-// their own passes.
-fn Plan.can_stay_under(self, limit: Int) -> Bool {
-  earlier = @earlier_steps()
+// their own passes. With `keeps_final_step`, it only tries orders that end as the plan does.
+fn Plan.can_stay_under(self, limit: Int, keeps_final_step: Bool = false) -> Bool {
+  var earlier = @earlier_steps()
+  final_step = @columns.size - 1
+  if keeps_final_step { earlier[final_step] = (u64(1) << final_step) - 1 }
   uses = @frame.buffers.map(buffer => bits_of(buffer.users().map(pass => @steps[pass])))
   var beginnings = Set.of([u64(0)])
   for _ in @columns {
@@ -310,4 +312,40 @@ test "each track takes as much as its largest bar, which is enough for any step"
   }
 
   expect plan.memory.all(bytes => bytes <= plan.allocated())
+}
+
+test "a last line changes only the order, to the best that ends with its pass" {
+  set_time_limit(120s)
+  (should_fold, has_sizes) = (each(true, false), each(true, false))
+  var costly_count = 0, pair_count = 0
+  for seed in 0..200 {
+    stages = 5 + seed % 6
+    unsized = if seed < 100 { scrambled_frame(seed, stages) } else { random_frame(seed, stages) }
+    described = if has_sizes { with_sizes(unsized, seed) } else { unsized }
+    plain = make(described, should_fold)
+    for last in possible_last_passes(plain.frame) {
+      last_pass = described.passes.find(plain.frame.passes[last])
+      plan = make(Frame { ..described, last_pass }, should_fold)
+      expect plan.is_kept == plain.is_kept and plan.folding == plain.folding
+      expect plan.columns.last() is some(passes) and passes.has(last)
+      expect not plan.can_stay_under(plan.peak(), keeps_final_step: true)
+      expect plan.can_stay_under(plan.peak() + 1, keeps_final_step: true)
+      expect plan.says_fewest() == not plan.can_stay_under(plan.peak())
+      if plan.peak() > plain.peak() { costly_count += 1 }
+      if plan.folding.pass_partners[last] != last { pair_count += 1 }
+    }
+  }
+
+  expect costly_count > 20
+  expect if should_fold { pair_count > 20 } else { pair_count == 0 }
+}
+
+test "a last line that names a removed pass has no effect" (seed: u32, should_fold: Bool) {
+  described = random_frame(seed, 8)
+  plain = make(described, should_fold)
+  for pass, is_kept in plain.is_kept {
+    if not is_kept {
+      expect make(Frame { ..described, last_pass: pass }, should_fold) == plain
+    }
+  }
 }

@@ -51,6 +51,7 @@ pub spec fn is_remainder(kept: Frame, frame: Frame, is_kept: [Bool]) -> Bool {
   used = frame.buffers.filter(buffer => has_kept_user(buffer, is_kept))
   kept.title == frame.title
     and kept.has_sizes == frame.has_sizes
+    and kept.last_pass == (if frame.last_pass is some(last) { new_id(last, is_kept) } else { none })
     and kept.passes.size == is_kept.count_of(true)
     and (every pass, name in frame.passes {
       if new_id(pass, is_kept) is some(id) { kept.passes.get(id) == name }
@@ -151,6 +152,7 @@ pub fn prune(frame: Frame) -> Pruned {
     }
   }
 
+  if frame.last_pass is some(last) { kept.last_pass = new_ids[last] }
   Pruned { frame: kept, is_kept, removed_passes, removed_buffers }
 }
 
