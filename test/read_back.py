@@ -14,7 +14,7 @@ import xml.etree.ElementTree as ElementTree
 SVG = "{http://www.w3.org/2000/svg}"
 MIB = 2**20
 Bar = collections.namedtuple("Bar", "size xs named_at y")
-unsized_charts = hashlib.sha256()
+unsized_charts, sized_charts = hashlib.sha256(), hashlib.sha256()
 
 
 def twin(name):
@@ -45,6 +45,21 @@ def random_frame(rng, stages, slip_rate, overdraw_rate=0):
     return passes, inputs, {buffers[-1], twin(buffers[-1])}
 
 
+def add_endings(rng, passes, outputs):
+    """Adds passes that nothing relies on, and returns their names. Some contribute nothing."""
+    buffers = sorted(set().union(*(reads for reads, _ in passes.values())) | outputs)
+    endings = []
+    for names in (["warp.L", "warp.R"], ["mirror"], ["meter"]):
+        source, is_wanted = rng.choice(buffers).replace(".R", ".L"), rng.random() < 0.85
+        for name, eye_source in zip(names, (source, twin(source))):
+            reads = {eye_source} if len(names) == 2 else {source, twin(source)}
+            passes[name] = (reads, {f"from_{name}", f"scratch_{name}"})
+            if is_wanted:
+                outputs.add(f"from_{name}")
+        endings += names
+    return endings
+
+
 def random_sizes(rng, passes, inputs):
     """Many are equal or a byte apart, and a few twins differ."""
     choices = [1, 4096, MIB, MIB + 1, 2 * MIB, 2064 * 2208 * 8, 2**rng.choice([23, 30, 36])]
@@ -68,14 +83,19 @@ def describe(passes, inputs, outputs, sizes):
     return "\n".join(lines + [f"size {size} {name}" for name, size in sizes.items()])
 
 
-def can_stay_under(limit, dots, draws, inputs, outputs, weights):
-    """Whether any order of the chart's columns keeps the weight that's alive under `limit`."""
+def can_stay_under(limit, dots, draws, inputs, outputs, weights, final=None):
+    """Whether any order of the chart's columns keeps the weight that's alive under `limit`.
+
+    If a `final` column is given, the order has to end with it.
+    """
     uses = {buffer: {x for _, x in marks} for buffer, marks in dots.items()}
     earlier = {x: set() for xs in uses.values() for x in xs}
     for buffer, marks in dots.items():
         for turn, writer in enumerate(draws.get(buffer, [])):
             for x in draws[buffer][turn + 1:] + [x for kind, x in marks if kind == "read"]:
                 earlier[x].add(writer)
+    if final is not None:
+        earlier[final] = set(earlier) - {final}
 
     def alive(done, x):
         return sum(weights[buffer] for buffer, xs in uses.items()
@@ -128,9 +148,9 @@ def check_tracks(chart, bars):
     return sum(largest.values())
 
 
-def check(passes, inputs, outputs, options, try_all_orders=True, sizes={}, budget=None):
+def check(passes, inputs, outputs, options, try_all_orders=True, sizes={}, budget=None, last=None):
     """Returns how many folded passes the chart has."""
-    description = describe(passes, inputs, outputs, sizes)
+    description = describe(passes, inputs, outputs, sizes) + (f"\nlast {last}" if last else "")
     run = subprocess.run(
         [os.environ["PROGRAM"], *options, *(["--budget", str(budget)] if budget else [])],
         input=description.encode(), stdout=subprocess.PIPE, timeout=120)
@@ -147,6 +167,7 @@ def check(passes, inputs, outputs, options, try_all_orders=True, sizes={}, budge
             needed.add(name)
             wanted |= reads | writes
     assert set(pass_x) == needed, "the wrong passes were removed"
+    assert last not in needed or pass_x[last] == columns[-1], "the last pass isn't last"
 
     dots = {}
     for name in needed:
@@ -221,6 +242,7 @@ def check(passes, inputs, outputs, options, try_all_orders=True, sizes={}, budge
         sentence = chart.findall(SVG + "text")[3]
         assert sentence.text == f"The tracks take {in_mib(total)}{verdict}."
         assert (sentence.get("class") == "alarm") == is_over
+        sized_charts.update(run.stdout)
     else:
         unsized_charts.update(run.stdout)
     assert run.returncode == (3 if is_over else 0)
@@ -229,9 +251,12 @@ def check(passes, inputs, outputs, options, try_all_orders=True, sizes={}, budge
     amount = f"{in_mib(peak)} in " if sizes else ""
     assert heading.startswith(f"Most crowded: {amount}{alive[crowded]} buffer")
     if try_all_orders:
-        assert heading.endswith(f"No order of these steps needs {'less' if sizes else 'fewer'}.")
-        assert not can_stay_under(peak, dots, draws, inputs, outputs, weights), "not the best order"
-        assert can_stay_under(peak + 1, dots, draws, inputs, outputs, weights)
+        model = (dots, draws, inputs, outputs, weights)
+        assert not can_stay_under(peak, *model, pass_x.get(last)), "not the best order"
+        assert can_stay_under(peak + 1, *model, pass_x.get(last))
+        last_raises_peak = last in needed and can_stay_under(peak, *model)
+        verdict = "another order may need" if last_raises_peak else "No order of these steps needs"
+        assert heading.endswith(f"{verdict} {'less' if sizes else 'fewer'}.")
     return len(pairs)
 
 
@@ -266,3 +291,15 @@ for stages in (110, 1000, 6000):
     rng = random.Random(stages)
     frame = random_frame(rng, stages, 0.02)
     check(*frame, [], try_all_orders=stages == 110, sizes=random_sizes(rng, *frame[:2]))
+
+# This came from the last version that had no `last` lines. Change it only to redraw such charts.
+assert sized_charts.hexdigest() == "19f94ed66fdfc0d3fb8fc68eb7efb86dcd2e807fe3734132dfeb30fe27e60881"
+
+for seed, stages in enumerate([1 + n % 15 for n in range(150)] + [1000, 6000]):
+    rng = random.Random(seed)
+    passes, inputs, outputs = random_frame(rng, stages, 0.05, seed % 2 * 0.9)
+    last = rng.choice(add_endings(rng, passes, outputs))
+    options = [] if seed % 4 else ["--no-fold"]
+    sizes = random_sizes(rng, passes, inputs)
+    check(passes, inputs, outputs, options, stages < 1000, last=last)
+    check(passes, inputs, outputs, options, stages < 1000, sizes, 2**rng.randint(4, 14), last)
