@@ -55,6 +55,16 @@ spec fn stands_in_for(buffer: Buffer, other: Buffer, a: Int, b: Int) -> Bool {
     and (other.writers.has(b) or not buffer.writers.has(a))
 }
 
+// All other work is done before the last pass begins, apart from its folded twin's.
+spec fn nothing_follows_last_pass(plan: Plan) -> Bool {
+  last = plan.frame.last_pass else return true
+  every pass, step in plan.steps {
+    pass == last
+      or plan.folding.pass_partners.get(last) == pass
+      or is_earlier(step, plan.steps.get(last))
+  }
+}
+
 // A buffer is on a track whenever a pass uses it.
 spec fn has_room_for_every_use(plan: Plan) -> Bool {
   every id, buffer in plan.frame.buffers {
@@ -160,6 +170,16 @@ proof fn kept_writers_keep_turns(writers: [Int], count: Int, is_kept: [Bool]) {
 proof fn steps_are_safe(plan: Plan) {
   require matches_exactly(plan.frame, plan.folding), has_own_steps(plan)
   claim only_twins_run_at_once(plan)
+}
+
+proof fn last_pass_is_safe(plan: Plan) {
+  require matches_exactly(plan.frame, plan.folding), has_own_steps(plan)
+  require if plan.frame.last_pass is some(last) { plan.steps.get(last) == plan.columns.size - 1 }
+  claim nothing_follows_last_pass(plan)
+
+  prove every pass, step in plan.steps {
+    plan.columns.get(step) is some(column) and column.has(pass)
+  }
 }
 
 proof fn tracks_are_safe(plan: Plan) {

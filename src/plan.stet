@@ -82,6 +82,13 @@ pub fn make(described: Frame, should_fold: Bool, effort: Int = order.default_eff
   claim if not should_fold { result.steps.all_distinct(step => step) }
   claim only_twins_run_at_once(result) by { steps_are_safe(result) }
 
+  // The pass that's named last takes the final step, unless it was removed.
+  claim if described.last_pass is some(last) and result.is_kept.get(last) == true {
+    step_of(result, last) == result.columns.size - 1
+  }
+
+  claim nothing_follows_last_pass(result) by { last_pass_is_safe(result) }
+
   claim has_own_bars(result) and are_apart(result.bars)
   claim has_room_for_every_use(result) and never_overwrites(result) by { tracks_are_safe(result) }
 
