@@ -1,8 +1,8 @@
 # Notes
 
 ## Open questions about the spec
-- **What if a kept pass reads or draws over what the `last` pass writes?** No order keeps both rule 1
-  and rule 9, so today that's refused as a mistake on the `last` line, which names both passes. The
+- **What if a kept pass reads or draws over what the `last` pass writes?** No order keeps both rules
+  1 and 9, so today that's refused as a mistake on the `last` line, which names both passes. The
   other way is to chart it with the named pass as late as it can go, which gives up rule 9.
 - **Should "No order of these steps needs fewer" count orders that break the `last` line?** Today it
   does, by rule 6. So where the line raises the peak, the chart says "another order may need fewer",

@@ -63,6 +63,21 @@ are what you allocate, so each takes as much as its largest bar. Together they c
 any step needs: the example's take 296.74 MiB, and its most crowded step has 261.97. Memory is shown
 in MiB, rounded up to two decimals.
 
+### The pass that runs last
+
+    last warp
+
+One such line can go anywhere, and names one pass, which takes the final step. The others are
+ordered to keep the peak as low as that allows. If the pass is folded with its twin, the pair goes
+last, whichever eye was named. A pass that contributes nothing is still removed, and the line then
+has no effect.
+
+It's a mistake to name a pass whose output a kept pass reads or draws over, since that one has to
+come later.
+
+Holding a pass to the end can raise the peak. The chart then says that another order may need fewer,
+or less. Take the line out to see what it costs.
+
 ## How far to trust it
 
 The proofs start from the frame as it was read, and stop at the plan: its steps, bars, tracks,
@@ -84,6 +99,7 @@ counts and bytes. They're the claims in src/plan.stet, and they cover every run 
 past the checks unless these hold.
 - Each step is given one place in the order.
 - Every pass that's kept comes after the passes whose output it reads or draws over.
+- The pass that's named last is in the final step, unless it was removed.
 - Only twins are folded, such as `light.L` and `light.R`, and only as whole chains in which neither
   eye uses the other's buffers. Swapping the folded eyes leaves every connection, size, input and
   output as it was, and folding doesn't change which pass draws over which.
@@ -93,6 +109,7 @@ past the checks unless these hold.
   or out of order.
 - Every kept pass is in one step. Two share a step only if they're folded twins, and with
   `--no-fold` none do.
+- If the pass that's named last is kept, every other pass runs before it, except its folded twin.
 - Every kept buffer is in one bar on a track, by itself or with its folded twin. The bar covers
   exactly that buffer's lifetime, and in a folded pair, each eye's.
 - Buffers in different bars on one track are never alive at the same step.
@@ -102,9 +119,11 @@ past the checks unless these hold.
   take no more than that. So a frame that's within budget never needs more at any step.
 
 **Only tested,** mostly against slow, plain models on random frames
-- Reading the description and its sizes, and refusing passes that wait in a circle.
+- Reading the description, its sizes and its `last` line, and refusing passes that wait in a circle,
+  or a last pass that another relies on.
 - That every description which is accepted gets a plan, and isn't stopped by a check.
 - That every matching chain is folded, and the reason that's given for one that isn't.
+- That a `last` line doesn't change what's folded, and has no effect if its pass is removed.
 - Which track a bar gets, and that none is skipped. Without sizes, no more are used than needed.
 - The order's quality. The chart says "No order of these steps needs fewer", or "less", only when the
   search has ruled out all the others, as it usually can for a few dozen passes. Otherwise it says
@@ -112,10 +131,11 @@ past the checks unless these hold.
   search, which can be far from the best. The sentence is tested against all orders of the steps,
   folded and unfolded, with sizes and without, on frames of up to about 100 steps, and on small
   frames whose search is cut short. Each run also checks that the search counted the same peak as
-  the chart shows.
+  the chart shows. With a `last` line, the order is tested against all that end with that pass, and
+  the sentence against all orders.
 - The picture, the text, rounding to MiB and the exit code. A script reads the SVG back, checks the
   rules on its bars, dots, numbers and budget, and checks that no labels collide. The text is tested
   on examples.
-- That a description without sizes gives the same chart as before there were sizes. The same script
-  compares about 600 charts with a digest of the old ones.
+- That a description without a `last` line gives the same chart as before. The same script compares
+  about 600 charts with sizes, and 600 without, with digests of the old ones.
 - That `-o` doesn't replace the description. A script tries names, links, redirections and pipes.
