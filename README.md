@@ -92,11 +92,10 @@ counts and bytes. They're the claims in src/plan.stet, and they cover every run 
   or an output.
 - The count and the memory at each step are the number and the bytes of the buffers alive then, with
   each eye's counted separately, folded or not. The step that's chosen as most crowded is the first
-  with the most memory. A frame without sizes is read as having one byte in each buffer, and then
-  that's the first with the highest count.
+  with the most memory, or without sizes, the most buffers.
 
-**Checked on every run,** which stops rather than draw a wrong chart. It's proved that no plan gets
-past the checks unless these hold.
+**Checked on every run.** If one of these fails, the program stops and draws nothing. It's proved
+that no plan gets past the checks unless they hold.
 - Each step is given one place in the order.
 - Every pass that's kept comes after the passes whose output it reads or draws over.
 - The pass that's named last is in the final step, unless it was removed.
@@ -109,14 +108,17 @@ past the checks unless these hold.
   or out of order.
 - Every kept pass is in one step. Two share a step only if they're folded twins, and with
   `--no-fold` none do.
-- If the pass that's named last is kept, every other pass runs before it, except its folded twin.
+- If the pass that's named last is kept, every other kept pass runs before it, except its folded
+  twin.
 - Every kept buffer is in one bar on a track, by itself or with its folded twin. The bar covers
   exactly that buffer's lifetime, and in a folded pair, each eye's.
 - Buffers in different bars on one track are never alive at the same step.
 - A bar is as large as its buffer, or both eyes' together. Every bar fits its track, and no track
   takes more than its largest bar.
 - No step needs more than the tracks take, and a plan counts as within a budget exactly when they
-  take no more than that. So a frame that's within budget never needs more at any step.
+  take no more than that. So a frame that's within budget never needs more at any step. That's for
+  the order and the tracks that are shown. A frame that's over budget may fit in another order, even
+  if the chart says that no order needs less, since that sentence is about the most crowded step.
 
 **Only tested,** mostly against slow, plain models on random frames
 - Reading the description, its sizes and its `last` line, and refusing passes that wait in a circle,
@@ -125,17 +127,17 @@ past the checks unless these hold.
 - That every matching chain is folded, and the reason that's given for one that isn't.
 - That a `last` line doesn't change what's folded, and has no effect if its pass is removed.
 - Which track a bar gets, and that none is skipped. Without sizes, no more are used than needed.
-- The order's quality. The chart says "No order of these steps needs fewer", or "less", only when the
-  search has ruled out all the others, as it usually can for a few dozen passes. Otherwise it says
-  that another order may do better. Frames of several thousand passes get a quick order, with no
-  search, which can be far from the best. The sentence is tested against all orders of the steps,
-  folded and unfolded, with sizes and without, on frames of up to about 100 steps, and on small
-  frames whose search is cut short. Each run also checks that the search counted the same peak as
-  the chart shows. With a `last` line, the order is tested against all that end with that pass, and
-  the sentence against all orders.
+- That the chart is right when it says "No order of these steps needs fewer", or "less". This is
+  tested against all orders, on frames of up to about 100 steps.
+- How good the order is, with or without a `last` line. A frame of a few dozen passes usually gets
+  the best. If the chart says that another order may do better, it may do far better: one frame of 97
+  passes with sizes gets twice the memory that it needs. Frames of several thousand passes get a
+  quick order, with no search. Listing the passes in a good order helps in both cases.
 - The picture, the text, rounding to MiB and the exit code. A script reads the SVG back, checks the
   rules on its bars, dots, numbers and budget, and checks that no labels collide. The text is tested
   on examples.
 - That a description without a `last` line gives the same chart as before. The same script compares
   about 600 charts with sizes, and 600 without, with digests of the old ones.
-- That `-o` doesn't replace the description. A script tries names, links, redirections and pipes.
+- That `-o` doesn't replace a file that holds the whole description. A script tries names, links,
+  redirections and pipes. A file that holds only part of it isn't protected, so
+  `cat a.frame a.sizes | passchart -o a.frame` replaces a.frame.
