@@ -76,3 +76,70 @@ frame, and because a script sees only the exit code.
   refused with "expected … `size` or `last`, but found `size`", since the mark can't be seen.
 - The slowest frame was a small one. It had 52 passes with sizes, including 16 like chains that each
   start from two inputs, and took 10 to 15 s. Without sizes it took under 1 s.
+
+## 2027-01-08, at d52c289
+
+The code hasn't changed since the review above, so its bug and its gaps still stand.
+
+### What I tried
+- 840 runs on frames of 14 to 128 steps, with and without sizes and a `last` line, timed and set
+  against simulated annealing. On 400 that were built like real stereo renderers, it found no better
+  order, and none took over 3 s. On 440 made of like jobs it beat 16, all sized, by 5% at most. It
+  never beat a chart that said no order could. The timing found the bug below.
+- 20,000 small random frames with stray connections. Just the right ones were refused for a circle,
+  a read between writes or a `last` pass that's relied on, with the right line and names. Each of
+  about 8,000 reasons for "Not folded" was true of the kept passes.
+- 4,000 sized frames with edits that shouldn't matter. Naming the final pass `last` never changed
+  the text, and shuffling the lines never changed the peak.
+- Slips in typing, a description given twice, and about 40 odd command lines and places to save,
+  such as a dangling link, a named pipe and a save that fails halfway, which kept the old file. I
+  looked at three charts in a browser: unfolded, with a `last` line, and with names in other scripts.
+
+### Bug: a sized frame of 20 passes takes about a minute
+Each desktop window comes in as an input, and is compressed to a layer. In bash:
+
+    windows() {
+      for i in $(seq $1); do
+        pixels=$((1280 + 64 * i))x$((720 + 36 * i))
+        echo "input window$i"; echo "output layer$i"
+        echo "pass compress$i reads window$i writes layer$i"
+        echo "size ${pixels}x4 window$i"; echo "size $pixels layer$i"
+      done
+    }
+    time (windows 20 | tmp/main --text)
+
+**Right answer:** 170.34 MiB, in a second or two. Any first step has all the inputs and one layer,
+so no order beats starting with the smallest, and the order as listed already has that peak. Without
+its size lines the frame takes 1.5 s. Nothing in README.md or NOTES.md warns of a wait.
+
+**What it did:** it printed nothing for 56 s in one run and 72 s in another, with nothing else of
+mine running. Then it gave 170.34 MiB, with "another order may need less".
+
+| Passes | 12 | 16 | 18 | 20 | 22 | 32 | 100 |
+|-|-|-|-|-|-|-|-|
+| Seconds | 0.05 | 3 | 25 | 56 to 72 | 65 | 62 | 15 |
+
+Twenty windows that are all 1920x1080 took 31 s. Twenty at common screen sizes, with a warp pass
+that reads the layers, took 53 s beside two other runs. The review above saw 10 to 15 s at 52 passes,
+and let it go. The peak is right, and I saw nothing over 75 s, so this is at the low end of what
+counts. I count it because the frame is so small and plain, and each edit costs the wait again.
+
+### Gaps for the owner to decide
+1. **`read` for `reads` can give a wrong chart, with exit 0.** NOTES.md lets a buffer be called
+   `read`, so here `ui` writes `read` and `font`. The chart says "Removed passes: glyphs", and a team
+   that acts on that loses its text.
+
+       pass ui writes color read font
+       pass glyphs writes font
+       output color
+
+2. **A `#` inside a name starts a comment.** `writes shadow#1` and `writes shadow#2` become one
+   buffer, `shadow`, and the rest of each line is dropped. The count is then too low, with exit 0.
+3. **The order of the lines can change what the tracks take,** and so a budget's verdict. It did in
+   2 of the 4,000 shuffles, as from 18 to 19 MiB. README.md says that lines can come in any order.
+
+### Smaller things
+- A Hebrew or Arabic buffer name turns a folded bar's caption around in a browser, so that the name
+  stands between the number and "MiB".
+- A zero-width space is accepted in a name. A pass that writes `color` with one after it is removed,
+  and the chart seems to list `color` both on a track and as removed.
