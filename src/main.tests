@@ -80,6 +80,33 @@ test "the chart isn't saved over a description that came by standard input" with
   })
 }
 
+const light_frame = "pass light writes color\npass warp reads color writes panel\noutput panel\n"
+const light_sizes = "size 1024x1024x8 color\nsize 1024x1024x4 panel\n"
+
+test "the chart isn't saved over a frame that was piped in with its sizes" with scenarios {
+  with_tool(() => {
+    write_file("a.frame", light_frame)
+    expect run_command("-o a.frame", input: light_frame + light_sizes)
+      == refusal(2, "--out would overwrite the frame's description (see --help)")
+    expect run_command("a.frame --text") == CommandResult {
+      stdout: """
+        Headset frame
+        2 passes in 2 steps, 2 buffers on 2 tracks.
+        Most crowded: 2 buffers alive at step 2, warp. No order of these steps needs fewer.
+
+        step  alive  pass
+           1      1  light
+           2      2  warp
+
+        track  from  to  buffer
+            1     1   2  color
+            2     2   2  panel
+
+        """,
+    }
+  })
+}
+
 fn expect_plan(description: Str, expected: Str) {
   with_tool(() => {
     expect run_command("--text", input: description) == CommandResult { stdout: expected }
