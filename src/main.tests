@@ -1,5 +1,5 @@
 // These tests run the real main on a simulated machine.
-import server/scenarios { CommandResult, read_file, run_command, write_file }
+import server/scenarios { CommandResult, read_file, read_file_bytes, run_command, write_file }
 
 const stereo = """
   frame Hall
@@ -104,6 +104,35 @@ test "the chart isn't saved over a frame that was piped in with its sizes" with 
 
         """,
     }
+  })
+}
+
+test "a file is spared if it holds any part of the description, unless it's blank" with scenarios {
+  description = "\u{feff}pass a writes é \t\r\n\u{a0}\n\noutput é #\n"
+  blanks = " \t\r\n\u{a0}\n\n"
+  start = each(0..description.size)
+  with_tool(() => {
+    chart = run_command("--text", input: description).stdout
+    for end in start..=description.size {
+      part = description.bytes[start..end]
+      write_file("out", part)
+      result = run_command("--text -o out", input: description)
+      if part.utf8() is some(text) and blanks.contains(text) {
+        expect result == CommandResult {} and read_file("out") == chart
+      } else {
+        expect result == refusal(2, "--out would overwrite the frame's description (see --help)")
+        expect read_file_bytes("out") is some(kept) and kept == part
+      }
+    }
+  })
+}
+
+test "a file that's blank, or only nearly part of the description, is replaced" with scenarios {
+  earlier = each("\n", light_frame + "\n", light_sizes + light_frame, light_frame.upper_ascii())
+  with_tool(() => {
+    write_file("out", earlier)
+    expect run_command("--text -o out", input: light_frame + light_sizes) == CommandResult {}
+    expect read_file("out") == run_command("--text", input: light_frame + light_sizes).stdout
   })
 }
 

@@ -9,7 +9,8 @@ import tempfile
 DESCRIPTION = b"pass sky writes color\noutput color\n"
 ROUTES = [
     "{run} in", "{run} link", "{run} < in", "{run} - < in", "{run} <> in", "{run} /dev/stdin < in",
-    "cat in | {run}", "{run} <(cat in)",
+    "cat in | {run}", "{run} <(cat in)", "(cat in; echo '# Below.') | {run}",
+    "{run} <(echo '# Above.'; cat in)",
 ]
 
 
