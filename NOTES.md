@@ -27,6 +27,7 @@
    If it has no sizes either, that's the chart from before there were sizes.
 9. In every chart, the pass that's named last is in the final step, unless it was removed.
 10. A `last` line doesn't change which passes are removed or folded.
+11. `--out` never replaces a file whose text, unless blank, is all or part of the description.
 
 ## Other rules
 - One mismatch unfolds a whole chain, even a spectator view that reads only one eye's picture.
@@ -72,5 +73,6 @@
 - One mistake is reported, with its line where it has one, and nothing is written. Mistakes within a
   line come first, from the top, and then those between lines. A mistake in the description is
   reported ahead of a budget that has no sizes to go by.
-- `--out` can't name the description's own file, or any that holds just the same text, since a
-  description that's piped in has no name. It replaces any other file.
+- `--out` can't name the description's own file either. It replaces any other file, except one that
+  it can't read and that's small enough to be part of the description.
+- For `--out`, a file is blank if it has only Unicode's white space. A byte order mark isn't that.

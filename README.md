@@ -24,6 +24,12 @@ It exits with 1 for a mistake in the description, and with 2 for a wrong option,
 frame without sizes, or a file that it can't read or write. If the tracks are over the budget, it
 still prints or saves the chart, and exits with 3.
 
+`-o` exits with 2, and leaves the file alone, if it names the description's own file, or one whose
+whole content is somewhere in the description and isn't just white space. So both files of
+`cat a.frame a.sizes` are safe. The match is byte for byte: a file that was changed or cut on its
+way in, as by `sed`, `grep` or `head`, is replaced like any other. Nor can anything stop the shell's
+`> a.frame`.
+
 ## Describing a frame
 
     frame Simple stereo           # the title, which is optional
@@ -138,6 +144,5 @@ that no plan gets past the checks unless they hold.
   on examples.
 - That a description without a `last` line gives the same chart as before. The same script compares
   about 600 charts with sizes, and 600 without, with digests of the old ones.
-- That `-o` doesn't replace a file that holds the whole description. A script tries names, links,
-  redirections and pipes. A file that holds only part of it isn't protected, so
-  `cat a.frame a.sizes | passchart -o a.frame` replaces a.frame.
+- That `-o` doesn't replace a file that holds all or part of the description. A test tries every run
+  of one description's bytes, and a script tries names, links, redirections and pipes.

@@ -2,6 +2,7 @@
 import cli
 import io
 import system
+import unicode
 import ./chart
 import ./parse
 import ./plan
@@ -18,12 +19,14 @@ data Options {
 
 Options is cli.Cli { file as "FILE", out as "-o --out", budget as "--budget N" }
 
-// Whether saving to `out` would replace the description. One that came by a pipe or by standard
-// input has no name, so its file can only be told by what it holds.
+// Whether saving to `out` would replace the description, or a part of it. One that came by a pipe
+// or by standard input has no name, so its files can only be told by what they hold.
 fn would_overwrite(out: Path, source: Path?, description: [u8]) -> Bool {
   if source is some(from) and io.is_same_file(from, out) { return true }
   stat = io.stat(out) else return false
-  stat.kind == :file and stat.size == description.size and io.read(out) == description
+  if stat.kind != :file or not (0 < stat.size <= description.size) { return false }
+  held = io.read(out)
+  description.contains(held) and unicode.trim(held.utf8_lossy()) != ""
 }
 
 // Returns the exit code, once the chart is printed or saved.
