@@ -758,6 +758,20 @@ test "a last pass that can't be last gets no chart, and is reported first" with 
   })
 }
 
+test "a # in a name doesn't make two buffers one" with scenarios {
+  input = """
+    output color
+    pass cast1 writes shadow#1
+    pass cast2 writes shadow#2
+    pass light writes color reads shadow#1 shadow#2
+
+    """
+  message = "`#` touches `shadow`; put a space before it to start a comment, or else take it out"
+  with_tool(() => {
+    expect run_command("--text", input: input) == refusal(1, "line 2: {message}")
+  })
+}
+
 table Word    | text: Str {
   pass        | "\npass"
   output      | "\noutput"
