@@ -77,6 +77,43 @@ test "whatever Unicode takes for the end of a line is read as one, or is refused
 expect mistake_in("pass a writes x  # \u{5d0}\u{200f}\t\u{1b}\noutput x") == "accepted"
 expect mistake_in("pass a writes x\noutput x\n# The end.\r") == "accepted"
 
+// A frame with every kind of line, and every kind of gap between words.
+const every_line: List<Text> = [
+  "frame Hall, at dusk",
+  "input lens,mask",
+  "",
+  " pass a.L\treads lens\u{a0}mask\u{3000}writes é ",
+  "output é",
+  "size 4x4 lens mask é",
+  "last a.L",
+]
+
+// That frame, with one of its lines replaced.
+fn with_line(index: Int, line: Str) -> Text {
+  var lines = copy every_line
+  lines[index] = line
+  lines.join("\n")
+}
+
+// Each way to cut a line in two.
+fn cuts_of(line: Str) -> List<(Text, Text)> {
+  chars = line.char_list().map(c => "{c}")
+  List.filled_by(chars.size + 1, at => (chars[..at].join(""), chars[at..].join("")))
+}
+
+test "a # drops the rest of its line only between words, and is refused anywhere else" {
+  index = each(0..every_line.size)
+  for (head, tail) in cuts_of(every_line[index]) {
+    text = with_line(index, "{head}#{tail} x#y")
+    if head == "" or [" ", "\t", "\u{a0}", "\u{3000}", ","].any(gap => head.ends_with(gap)) {
+      expect mistake_in(text) == mistake_in(with_line(index, head))
+      if mistake_in(text) == "accepted" { expect parse(text) == parse(with_line(index, head)) }
+    } else {
+      expect mistake_in(text).starts_with("{index + 1}: `#` touches `")
+    }
+  }
+}
+
 test "a frame that can't be drawn is refused" {
   expect mistake_in(each("", "pass a writes x"))
     == "the frame has no output, so add a line `output BUFFER`"
