@@ -42,7 +42,9 @@ way in, as by `sed`, `grep` or `head`, is replaced like any other. Nor can anyth
     pass warp     reads color.L color.R lens  writes panel
 
 - A name that ends in `.L` or `.R` belongs to that eye, and any other is shared. Spaces or commas
-  separate names, and `#` starts a comment.
+  separate names.
+- `#` starts a comment at the start of a line, or after white space or a comma. One that touches the
+  word before it, as in `shadow#1`, is a mistake, even in a title.
 - Lines can come in any order, except among passes that use a buffer with several writers. Those
   draw over each other in the order listed, and a reader can't be listed between them.
 - A pass always relies on what it draws over. So when a kept pass writes a buffer, every pass listed

@@ -64,7 +64,14 @@ fn Parser.read_line(edit self, line: Str) {
     fail @mistake("this line has a control character")
   }
 
-  words = unicode.split_where(statement, c => c == ',' or c.is_space()).filter(word => word != "")
+  pieces = unicode.split_where(statement, c => c == ',' or c.is_space())
+  if comment is not none and pieces.last() is some(word) and word != "" {
+    fail @mistake(
+      "`#` touches `{word}`; put a space before it to start a comment, or else take it out"
+    )
+  }
+
+  words = pieces.filter(word => word != "")
   keyword = words.first() else return
   if words.size == 1 and keyword is "frame" | "input" | "output" | "pass" {
     fail @mistake("`{keyword}` needs a name after it")
