@@ -772,6 +772,35 @@ test "a # in a name doesn't make two buffers one" with scenarios {
   })
 }
 
+test "a zero-width space doesn't remove a pass" with scenarios {
+  input = "pass opaque writes color\npass ui writes color\u{200b}\noutput color\n"
+  with_tool(() => {
+    expect run_command("--text", input: input)
+      == refusal(1, "line 2: this line has the invisible character U+200B; take it out")
+  })
+}
+
+test "sizes with a byte order mark can be joined on, and comments are left alone" with scenarios {
+  description = "#1 is the hall\npass light writes color\t# see #12,\u{200b} below\n"
+    + "pass warp reads color writes panel,# the display\noutput panel\n"
+    + "\u{feff}# Sizes.\n\u{feff}{light_sizes}"
+  expect_plan(description, """
+    Headset frame
+    2 passes in 2 steps, 2 buffers on 2 tracks.
+    Most crowded: 12.00 MiB in 2 buffers alive at step 2, warp. No order of these steps needs less.
+    The tracks take 12.00 MiB.
+
+    step  alive    MiB  pass
+       1      1   8.00  light
+       2      2  12.00  warp
+
+    track  from  to   MiB  buffer
+        1     1   2  8.00  color
+        2     2   2  4.00  panel
+
+    """)
+}
+
 table Word    | text: Str {
   pass        | "\npass"
   output      | "\noutput"
