@@ -114,6 +114,33 @@ test "a # drops the rest of its line only between words, and is refused anywhere
   }
 }
 
+test "an invisible character is refused anywhere but in a comment, or as a line's one mark" {
+  (invisible, code) = each(
+    ("\u{200b}", "U+200B"),
+    ("\u{2060}", "U+2060"),
+    ("\u{ad}", "U+00AD"),
+    ("\u{feff}", "U+FEFF"),
+  )
+  (index, mark) = (each(0..every_line.size), each("", "\u{feff}"))
+  line = every_line[index]
+  plain = parse(every_line.join("\n"))
+  expect parse(with_line(index, "{mark}{line} #{invisible} x{invisible}")) == plain
+  for (head, tail) in cuts_of(mark + line) {
+    text = with_line(index, head + invisible + tail)
+    if head + invisible == "\u{feff}" and mark == "" {
+      expect parse(text) == plain
+    } else {
+      expect mistake_in(text)
+        == "{index + 1}: this line has the invisible character {code}; take it out"
+    }
+  }
+}
+
+test "a name may have the joiners that some scripts need" {
+  name = "a{each("\u{200c}", "\u{200d}", "\u{34f}", "\u{fe0f}")}b"
+  expect parse("pass a writes {name}\noutput {name}").buffers[0].name == name
+}
+
 test "a frame that can't be drawn is refused" {
   expect mistake_in(each("", "pass a writes x"))
     == "the frame has no output, so add a line `output BUFFER`"
