@@ -45,6 +45,11 @@ way in, as by `sed`, `grep` or `head`, is replaced like any other. Nor can anyth
   separate names.
 - `#` starts a comment at the start of a line, or after white space or a comma. One that touches the
   word before it, as in `shadow#1`, is a mistake, even in a title.
+- Outside comments, the invisible characters U+200B, U+2060, U+00AD and U+FEFF are mistakes, except
+  that one U+FEFF, a byte order mark, is ignored at the start of any line. Names are still compared
+  byte for byte. So two that look the same can differ by another invisible character, such as the
+  joiners U+200C and U+200D, by a letter from another script, or by how an accent is encoded. If a
+  pass is removed unexpectedly, retype its names.
 - Lines can come in any order, except among passes that use a buffer with several writers. Those
   draw over each other in the order listed, and a reader can't be listed between them.
 - A pass always relies on what it draws over. So when a kept pass writes a buffer, every pass listed

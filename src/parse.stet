@@ -23,9 +23,11 @@ type Parser {
 
 pub fn parse(text: Str) -> Frame {
   var parser = Parser {}
-  for index, line in text.trim_prefix("\u{feff}").lines() {
+  for index, line in text.lines() {
     parser.line = index + 1
-    parser.read_line(line)
+
+    // Joined files may each begin with a byte order mark. `lines` has dropped the first line's.
+    parser.read_line(if index == 0 { line } else { line.trim_prefix("\u{feff}") })
   }
 
   for id in 0..parser.frame.buffers.size { parser.check_buffer(id) }
@@ -51,6 +53,10 @@ fn is_unprintable(c: Char) -> Bool {
   c != '\t' and (c.is_unsafe_to_print() or c is '\u{fffe}' | '\u{ffff}')
 }
 
+// These would make two names differ that look the same. Joiners can too, but some scripts need
+// them.
+fn is_invisible(c: Char) -> Bool { c is '\u{200b}' | '\u{2060}' | '\u{ad}' | '\u{feff}' }
+
 // Whether an editor may show part of the comment as a line of its own.
 fn hides_a_line(comment: Str) -> Bool {
   comment.trim_end()
@@ -60,8 +66,14 @@ fn hides_a_line(comment: Str) -> Bool {
 
 fn Parser.read_line(edit self, line: Str) {
   (statement, comment) = line.cut('#')
-  if statement.char_list().any(is_unprintable) or hides_a_line(comment else "") {
+  chars = statement.char_list()
+  if chars.any(is_unprintable) or hides_a_line(comment else "") {
     fail @mistake("this line has a control character")
+  }
+
+  if chars.first_where(is_invisible) is some(c) {
+    code = Int(c).hex(4).upper_ascii()
+    fail @mistake("this line has the invisible character U+{code}; take it out")
   }
 
   pieces = unicode.split_where(statement, c => c == ',' or c.is_space())
