@@ -801,6 +801,30 @@ test "sizes with a byte order mark can be joined on, and comments are left alone
     """)
 }
 
+// Each light draws a shadow map, lights the scene with it, and keeps a small copy.
+fn shadowed_lights(count: Int) -> Text {
+  var text = ""
+  for n in 1..=count { text.add("pass shadow{n} writes map{n}\n") }
+  for n in 1..=count { text.add("pass light{n} reads map{n} writes color\n") }
+  for n in 1..=count {
+    side = 1024 << (n % 3)
+    text.add("pass shrink{n} reads map{n} writes cache{n}\noutput cache{n}\n")
+    text.add("size {side}x{side}x4 map{n}\nsize 256x256x4 cache{n}\n")
+  }
+
+  text + "pass warp reads color writes panel\noutput panel\nsize 2064x2208x4 color panel\n"
+}
+
+test "shadowed lights need no more than they do one at a time" with scenarios {
+  set_time_limit(120s)
+  (count, peak) = each((32, "89.39"), (22, "86.39"), (50, "93.89"))
+  input = shadowed_lights(count) + each("", "last warp\n")
+  with_tool(() => {
+    expect run_command("--text --budget 160 -o chart.txt", input: input) == CommandResult {}
+    expect read_file("chart.txt") is some(text) and text.contains("Most crowded: {peak} MiB")
+  })
+}
+
 table Word    | text: Str {
   pass        | "\npass"
   output      | "\noutput"
