@@ -1,3 +1,4 @@
+import random
 import ./frame { Buffer }
 import ./helpers { possible_last_passes, random_frame, with_sizes }
 import ./parse { parse }
@@ -197,4 +198,56 @@ test "a last pass gets the best order that ends with it, and the fewest only if 
   }
 
   expect costly_count > 50 and free_count > 50
+}
+
+// The lines for each of some lights, a stage at a time. The seed chooses their sizes, and whether
+// they blur their maps, light each eye apart, and shrink in two stages.
+fn random_lights(seed: Int, count: Int) -> List<List<Text>> {
+  var rng = random.new(seed)
+  (blurs, has_eyes, halves) = (rng.chance(0.4), rng.chance(0.4), rng.chance(0.4))
+  List.filled_by(count, n => {
+    side = 1024 << rng.below(3)
+    size = "size {side}x{side}x4"
+    var stages = List<Text>()
+    if blurs {
+      stages.push("pass shadow{n} writes raw{n}\n{size} raw{n}\n")
+      stages.push("pass blur{n} reads raw{n} writes map{n}\n")
+    } else {
+      stages.push("pass shadow{n} writes map{n}\n")
+    }
+
+    if has_eyes {
+      stages.push("pass light{n}.L reads map{n} writes color.L\n")
+      stages.push("pass light{n}.R reads map{n} writes color.R\n")
+    } else {
+      stages.push("pass light{n} reads map{n} writes color.L color.R\n")
+    }
+
+    if halves {
+      stages.push("pass halve{n} reads map{n} writes half{n}\n{size} half{n}\n")
+    }
+
+    source = if halves { "half{n}" } else { "map{n}" }
+    stages.push("""
+      pass shrink{n} reads {source} writes cache{n}
+      output cache{n}
+      {size} map{n}
+      size 256x256x4 cache{n}
+
+      """)
+    stages
+  })
+}
+
+test "lights that are listed stage by stage need no more than if they're taken one at a time" {
+  set_time_limit(120s)
+  seed = each(0..24)
+  lights = random_lights(seed, count: if seed < 20 { 20 + 2 * seed } else { 100 })
+  ending = "pass warp reads color.L color.R writes panel\noutput panel\n"
+    + "size 2064x2208x4 color.L color.R panel\n"
+    + if seed % 2 == 0 { "" } else { "last warp\n" }
+  by_light = parse(lights.flat_map(stages => stages).join("") + ending)
+  one_at_a_time = order_of(by_light, List.filled_by(by_light.passes.size, pass => pass))
+  by_stage = List.filled_by(lights[0].size, stage => lights.map(stages => stages[stage]).join(""))
+  expect choose(parse(by_stage.join("") + ending)).order.peak <= one_at_a_time.peak
 }
