@@ -2,6 +2,7 @@
 // keeps few buffers alive at once.
 import ./frame { Frame, graph_of }
 import ./search { Search }
+import ./slide
 import ./tracks
 
 pub type Order {
@@ -30,6 +31,8 @@ pub fn choose(frame: Frame, effort: Int = default_effort) -> Choice {
   search = Search(frame, best.steps)
   frame_size = frame.passes.size + frame.buffers.sum(buffer => buffer.users().size)
   width = effort / frame_size / frame.passes.size
+
+  if frame.has_sizes and width > 0 { best = after_sliding(frame, search, best, effort) }
 
   // The first search has the peak that's already reached, since it may shorten the lifetimes.
   var certain_floor = search.lower_bound(), floor = certain_floor, target = best.peak
@@ -77,6 +80,12 @@ fn order_of(frame: Frame, sequence: [Int]) -> Order {
   if steps.has(-1) { panic("a pass was left out of the order") }
   memory = tracks.alive_bytes(frame.buffers, steps, steps.size)
   Order { sequence, steps, peak: memory[tracks.most_crowded(memory)] }
+}
+
+// An order that sliding doesn't give a lower peak is left as it is.
+fn after_sliding(frame: Frame, search: Search, take order: Order, effort: Int) -> Order {
+  slid = order_of(frame, slide.improve(search, order.sequence, effort))
+  if slid.peak < order.peak { slid } else { order }
 }
 
 // The better of two quick orders: the one in the description, and one that runs each pass only when

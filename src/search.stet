@@ -13,14 +13,14 @@ pub type Outcome =
   | gave_up
 
 pub type Search {
-  needs: graph.Graph,
-  uses: List<List<Int>>,  // The buffers that each pass reads or writes.
-  buffers: List<Usage>,
+  pub readonly needs: graph.Graph,
+  pub readonly uses: List<List<Int>>,  // The buffers that each pass reads or writes.
+  pub readonly buffers: List<Usage>,
   tie_breaks: List<Int>,
   start: Ending,
 }
 
-data Usage { bytes: Int, user_count: Int, is_input: Bool, is_output: Bool }
+pub data Usage { bytes: Int, user_count: Int, is_input: Bool, is_output: Bool }
 
 // The last few passes of an order.
 data Ending {
