@@ -40,6 +40,41 @@ fn is_better(a: Move, b: Move) -> Bool {
   (a.alive, a.total, a.ending, b.tie_break) < (b.alive, b.total, b.ending, a.tie_break)
 }
 
+fn add_bit(edit bits: [u64], pass: Int) { bits[pass / 64] |= u64(1) << (pass % 64) }
+
+// The best move to each of the `width` most promising sets of passes. Most moves lead to a set that
+// a better one has reached, or can't make the list, and those are dropped without being sorted.
+type Shortlist {
+  width: Int,
+  moves: Map<List<u64>, Move> = Map(),
+  cutoff: Move? = none,  // The worst move that was kept, once a set has been dropped.
+  key: List<u64> = [],   // Reused, so that looking up a set allocates nothing.
+}
+
+// `placed` is the set that the move starts from.
+fn Shortlist.offer(edit self, move: Move, placed: [u64]) {
+  if @cutoff is some(worst) and is_better(worst, move) { return }
+  @key.clear()
+  @key.extend(placed)
+  add_bit(edit @key, move.pass)
+  edit known = @moves.get_or_insert(@key, move)
+  if is_better(move, known) { known = move }
+  if @moves.size >= 2 * @width { @trim() }
+}
+
+fn Shortlist.trim(edit self) {
+  if @moves.size <= @width { return }
+  worst = @best_first()[@width - 1]
+  @moves.retain((_, move) => not is_better(worst, move))
+  @cutoff = worst
+}
+
+fn Shortlist.best_first(self) -> List<Move> {
+  var moves = @moves.values()
+  moves.sort_with(is_better)
+  moves
+}
+
 // The pass that's named last is ordered as if it needed each of the others.
 fn waits_of_last_pass(frame: Frame) -> List<(Int, Int)> {
   last = frame.last_pass else return []
@@ -94,68 +129,65 @@ pub fn Search.run(self, max_alive: Int, width: Int, takes_shortcuts: Bool = fals
 
   var endings: List<Ending> = [@start], is_complete = true
   for _ in 0..@uses.size {
-    var moves = Heap.of(@moves_from(endings, max_alive, takes_shortcuts), is_better)
-    var longer = List<Ending>(), seen = Set<List<u64>>()
-    while moves.pop(is_better) is some(move) {
-      var placed = copy endings[move.ending].placed
-      placed[move.pass / 64] |= u64(1) << (move.pass % 64)
-      if seen.has(placed) { continue }
-      if longer.size == width {
-        is_complete = false
-        break
-      }
-
-      seen.add(placed)
-      longer.push(@extend(endings[move.ending], move, placed))
+    var shortlist = Shortlist { width }, moves = List<Move>()
+    for index, ending in endings {
+      @list_moves(edit moves, ending, index, max_alive, takes_shortcuts)
+      for move in moves { shortlist.offer(move, ending.placed) }
     }
 
-    if longer.is_empty() {
+    shortlist.trim()
+    if shortlist.cutoff is not none { is_complete = false }
+    if shortlist.moves.is_empty() {
       return if is_complete { :impossible } else { :gave_up }
     }
 
-    endings = longer
+    endings = shortlist.best_first().map(move => @extend(endings[move.ending], move))
   }
 
   :found(endings[0].backward.reversed())
 }
 
-fn Search.moves_from(self, endings: [Ending], max_alive: Int, takes_shortcuts: Bool) -> List<Move> {
-  var moves = List<Move>()
-  for index, ending in endings {
-    first_move = moves.size
-    for pass in ending.ready {
-      var dying = 0, born = 0
-      for id in @uses[pass] {
-        buffer = @buffers[id]
-        if ending.users_left[id] == buffer.user_count and not buffer.is_output {
-          dying += buffer.bytes
-        }
-
-        if ending.users_left[id] == 1 and not buffer.is_input { born += buffer.bytes }
+// Replaces `moves` with those that fit in front of the ending at `index`.
+fn Search.list_moves(
+  self,
+  edit moves: List<Move>,
+  ending: Ending,
+  index: Int,
+  max_alive: Int,
+  takes_shortcuts: Bool,
+) {
+  moves.clear()
+  for pass in ending.ready {
+    var dying = 0, born = 0
+    for id in @uses[pass] {
+      buffer = @buffers[id]
+      if ending.users_left[id] == buffer.user_count and not buffer.is_output {
+        dying += buffer.bytes
       }
 
-      during = ending.alive + dying
-      if during > max_alive { continue }
-      is_shortcut = takes_shortcuts and dying <= born
-      if is_shortcut { moves.truncate(first_move) }
-      moves.push(Move {
-        alive: during - born,
-        total: ending.total + during,
-        ending: index,
-        tie_break: @tie_breaks[pass],
-        pass,
-      })
-
-      if is_shortcut { break }
+      if ending.users_left[id] == 1 and not buffer.is_input { born += buffer.bytes }
     }
-  }
 
-  moves
+    during = ending.alive + dying
+    if during > max_alive { continue }
+    is_shortcut = takes_shortcuts and dying <= born
+    if is_shortcut { moves.clear() }
+    moves.push(Move {
+      alive: during - born,
+      total: ending.total + during,
+      ending: index,
+      tie_break: @tie_breaks[pass],
+      pass,
+    })
+
+    if is_shortcut { break }
+  }
 }
 
-fn Search.extend(self, ending: Ending, move: Move, take placed: List<u64>) -> Ending {
-  var longer = Ending { ..ending, placed, alive: move.alive, total: move.total }
+fn Search.extend(self, ending: Ending, move: Move) -> Ending {
+  var longer = Ending { ..ending, alive: move.alive, total: move.total }
   longer.backward.push(move.pass)
+  add_bit(edit longer.placed, move.pass)
   longer.ready.retain(pass => pass != move.pass)
   for id in @uses[move.pass] { longer.users_left[id] -= 1 }
   for needed in @needs.successors(move.pass) {
