@@ -22,52 +22,89 @@ pub data Choice { order: Order, is_fewest: Bool }
 // always gets the same chart.
 pub const default_effort = 60_000_000
 
+// With sizes, a bisection takes some 25 searches, so together they get about one search's effort.
+const bisection_narrowing = 32
+
+// How many searches of full width may then try to beat its peak.
+const max_wide_searches = 3
+
+// The best order so far, and a peak that no order can get under.
+data Progress { best: Order, floor: Int }
+
 // Finding the best order is NP-hard. This bisects on the peak, with searches that are complete for
 // most real frames and get narrower as frames grow. The very largest keep the first guess.
 pub fn choose(frame: Frame, effort: Int = default_effort) -> Choice {
   claim result.order.steps.size == frame.passes.size
 
-  var best = first_guess(frame)
-  search = Search(frame, best.steps)
+  guess = first_guess(frame)
+  search = Search(frame, guess.steps)
   frame_size = frame.passes.size + frame.buffers.sum(buffer => buffer.users().size)
   width = effort / frame_size / frame.passes.size
 
-  if frame.has_sizes and width > 0 { best = after_sliding(frame, search, best, effort) }
-
-  // The first search has the peak that's already reached, since it may shorten the lifetimes.
-  var certain_floor = search.lower_bound(), floor = certain_floor, target = best.peak
-  while width > 0 {
-    // A limit in bytes rules out few orders of the small buffers, so it takes shortcuts to finish.
-    // Without sizes, they'd change charts that people already have.
-    match search.run(target, width, takes_shortcuts: frame.has_sizes) {
-      :found(sequence) => {
-        best = order_of(frame, sequence)
-        if best.peak > target { panic("the search miscounted the buffers") }
-      }
-      :impossible => {
-        floor = target + 1
-        certain_floor = floor
-      }
-      :gave_up => if target < best.peak { floor = target + 1 }
-    }
-
-    if floor >= best.peak { break }
-    target = (floor + best.peak) / 2
-  }
-
-  // Shortcuts keep the peak as low, but may not keep the lifetimes as short.
-  if frame.has_sizes and width > 0 and search.run(best.peak, width) is :found(sequence) {
-    best = order_of(frame, sequence)
+  // Frames without sizes get no slides, shortcuts or bound on the first step, since those would
+  // change charts that people already have.
+  lower_bound =
+    max(search.lower_bound(), if frame.has_sizes { search.first_step_bound() } else { 0 })
+  var progress = Progress { best: guess, floor: lower_bound }
+  if width > 0 and frame.has_sizes {
+    progress.lower_memory(frame, search, width, effort)
+  } else if width > 0 {
+    progress.bisect(frame, search, width)
   }
 
   // Those searches only ruled out orders that end with the last pass, if there is one.
-  var is_fewest = best.peak == certain_floor
-  if is_fewest and frame.last_pass is not none and best.peak > search.lower_bound() {
+  Progress { best, floor } = take progress
+  var is_fewest = best.peak == floor
+  if is_fewest and frame.last_pass is not none and best.peak > lower_bound {
     any_order = Search(Frame { ..frame, last_pass: none }, best.steps)
     is_fewest = any_order.run(best.peak - 1, width, takes_shortcuts: true) is :impossible
   }
 
   Choice { is_fewest, order: best }
+}
+
+// Returns whether it found an order with no higher a peak than `target`.
+fn Progress.try_for(edit self, target: Int, frame: Frame, search: Search, width: Int) -> Bool {
+  // A limit in bytes rules out few orders of the small buffers, so it takes shortcuts to finish.
+  match search.run(target, width, takes_shortcuts: frame.has_sizes) {
+    :found(sequence) => {
+      @best = order_of(frame, sequence)
+      if @best.peak > target { panic("the search miscounted the buffers") }
+      return true
+    }
+    :impossible => @floor = target + 1
+    :gave_up => {}
+  }
+
+  false
+}
+
+fn Progress.bisect(edit self, frame: Frame, search: Search, width: Int) {
+  // The first search has the peak that's already reached, since it may shorten the lifetimes.
+  _ = @try_for(@best.peak, frame, search, width)
+  var untried = @floor
+  while untried < @best.peak {
+    target = (untried + @best.peak) / 2
+    if not @try_for(target, frame, search, width) { untried = target + 1 }
+  }
+}
+
+fn Progress.lower_memory(edit self, frame: Frame, search: Search, width: Int, effort: Int) {
+  @slide_passes(frame, search, effort)
+  @bisect(frame, search, width.ceil_div(bisection_narrowing))
+  for _ in 0..max_wide_searches {
+    if @best.peak == @floor or not @try_for(@best.peak - 1, frame, search, width) { break }
+    @slide_passes(frame, search, effort)
+  }
+
+  // Shortcuts and slides keep the peak as low, but may not keep the lifetimes as short.
+  if search.run(@best.peak, width) is :found(sequence) { @best = order_of(frame, sequence) }
+}
+
+// The order is left as it is unless its peak gets lower.
+fn Progress.slide_passes(edit self, frame: Frame, search: Search, effort: Int) {
+  slid = order_of(frame, slide.improve(search, @best.sequence, effort))
+  if slid.peak < @best.peak { @best = slid }
 }
 
 fn order_of(frame: Frame, sequence: [Int]) -> Order {
@@ -80,12 +117,6 @@ fn order_of(frame: Frame, sequence: [Int]) -> Order {
   if steps.has(-1) { panic("a pass was left out of the order") }
   memory = tracks.alive_bytes(frame.buffers, steps, steps.size)
   Order { sequence, steps, peak: memory[tracks.most_crowded(memory)] }
-}
-
-// An order that sliding doesn't give a lower peak is left as it is.
-fn after_sliding(frame: Frame, search: Search, take order: Order, effort: Int) -> Order {
-  slid = order_of(frame, slide.improve(search, order.sequence, effort))
-  if slid.peak < order.peak { slid } else { order }
 }
 
 // The better of two quick orders: the one in the description, and one that runs each pass only when

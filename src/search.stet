@@ -120,6 +120,15 @@ pub fn Search.lower_bound(self) -> Int {
   max(widest_pass, max(@start.alive, inputs))
 }
 
+// Nor is any peak lower than this, since the first step has all the inputs and a pass's other
+// buffers.
+pub fn Search.first_step_bound(self) -> Int {
+  inputs = @buffers.filter(buffer => buffer.is_input).sum(buffer => buffer.bytes)
+  others =
+    @uses.map(used => used.filter(id => not @buffers[id].is_input).sum(id => @buffers[id].bytes))
+  inputs + (others.min() else panic("a frame has a pass"))
+}
+
 // Keeps at most `width` endings of each length.
 //
 // A shortcut is a move that fits, and leaves no more alive than there was. Putting it off can't
