@@ -141,7 +141,9 @@ pub fn Search.run(self, max_alive: Int, width: Int, takes_shortcuts: Bool = fals
     var shortlist = Shortlist { width }, moves = List<Move>()
     for index, ending in endings {
       @list_moves(edit moves, ending, index, max_alive, takes_shortcuts)
-      for move in moves { shortlist.offer(move, ending.placed) }
+
+      // Later passes win ties, so offering them first spares the shortlist the most work.
+      for move in reverse moves { shortlist.offer(move, ending.placed) }
     }
 
     shortlist.trim()
