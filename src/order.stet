@@ -22,14 +22,16 @@ pub data Choice { order: Order, is_fewest: Bool }
 // always gets the same chart.
 pub const default_effort = 60_000_000
 
-// With sizes, a bisection takes some 25 searches, so together they get about one search's effort.
+// With sizes, a bisection takes some 25 searches, so each is this many times narrower than the
+// rest.
 const bisection_narrowing = 32
 
 // How many searches of full width may then try to beat its peak.
 const max_wide_searches = 3
 
-// The best order so far, and a peak that no order can get under.
-data Progress { best: Order, floor: Int }
+// The best order of a frame so far, and a peak that none can get under.
+type Progress { frame: read Frame, search: Search, best: Order, floor: Int }
+  claim @best.steps.size == @frame.passes.size
 
 // Finding the best order is NP-hard. This bisects on the peak, with searches that are complete for
 // most real frames and get narrower as frames grow. The very largest keep the first guess.
@@ -45,15 +47,15 @@ pub fn choose(frame: Frame, effort: Int = default_effort) -> Choice {
   // change charts that people already have.
   lower_bound =
     max(search.lower_bound(), if frame.has_sizes { search.first_step_bound() } else { 0 })
-  var progress = Progress { best: guess, floor: lower_bound }
+  var progress = Progress { frame, search, best: guess, floor: lower_bound }
   if width > 0 and frame.has_sizes {
-    progress.lower_memory(frame, search, width, effort)
+    progress.lower_memory(width, effort)
   } else if width > 0 {
-    progress.bisect(frame, search, width)
+    progress.bisect(width)
   }
 
   // Those searches only ruled out orders that end with the last pass, if there is one.
-  Progress { best, floor } = take progress
+  Progress { best, floor, .. } = take progress
   var is_fewest = best.peak == floor
   if is_fewest and frame.last_pass is not none and best.peak > lower_bound {
     any_order = Search(Frame { ..frame, last_pass: none }, best.steps)
@@ -64,11 +66,11 @@ pub fn choose(frame: Frame, effort: Int = default_effort) -> Choice {
 }
 
 // Returns whether it found an order with no higher a peak than `target`.
-fn Progress.try_for(edit self, target: Int, frame: Frame, search: Search, width: Int) -> Bool {
+fn Progress.try_for(edit self, target: Int, width: Int) -> Bool {
   // A limit in bytes rules out few orders of the small buffers, so it takes shortcuts to finish.
-  match search.run(target, width, takes_shortcuts: frame.has_sizes) {
+  match @search.run(target, width, takes_shortcuts: @frame.has_sizes) {
     :found(sequence) => {
-      @best = order_of(frame, sequence)
+      @best = order_of(@frame, sequence)
       if @best.peak > target { panic("the search miscounted the buffers") }
       return true
     }
@@ -79,35 +81,37 @@ fn Progress.try_for(edit self, target: Int, frame: Frame, search: Search, width:
   false
 }
 
-fn Progress.bisect(edit self, frame: Frame, search: Search, width: Int) {
+fn Progress.bisect(edit self, width: Int) {
   // The first search has the peak that's already reached, since it may shorten the lifetimes.
-  _ = @try_for(@best.peak, frame, search, width)
+  _ = @try_for(@best.peak, width)
   var untried = @floor
   while untried < @best.peak {
     target = (untried + @best.peak) / 2
-    if not @try_for(target, frame, search, width) { untried = target + 1 }
+    if not @try_for(target, width) { untried = target + 1 }
   }
 }
 
-fn Progress.lower_memory(edit self, frame: Frame, search: Search, width: Int, effort: Int) {
-  @slide_passes(frame, search, effort)
-  @bisect(frame, search, width.ceil_div(bisection_narrowing))
+fn Progress.lower_memory(edit self, width: Int, effort: Int) {
+  @slide_passes(effort)
+  @bisect(width.ceil_div(bisection_narrowing))
   for _ in 0..max_wide_searches {
-    if @best.peak == @floor or not @try_for(@best.peak - 1, frame, search, width) { break }
-    @slide_passes(frame, search, effort)
+    if @best.peak == @floor or not @try_for(@best.peak - 1, width) { break }
+    @slide_passes(effort)
   }
 
   // Shortcuts and slides keep the peak as low, but may not keep the lifetimes as short.
-  if search.run(@best.peak, width) is :found(sequence) { @best = order_of(frame, sequence) }
+  if @search.run(@best.peak, width) is :found(sequence) { @best = order_of(@frame, sequence) }
 }
 
 // The order is left as it is unless its peak gets lower.
-fn Progress.slide_passes(edit self, frame: Frame, search: Search, effort: Int) {
-  slid = order_of(frame, slide.improve(search, @best.sequence, effort))
+fn Progress.slide_passes(edit self, effort: Int) {
+  slid = order_of(@frame, slide.improve(@search, @best.sequence, effort))
   if slid.peak < @best.peak { @best = slid }
 }
 
 fn order_of(frame: Frame, sequence: [Int]) -> Order {
+  claim result.steps.size == frame.passes.size
+
   var steps = List.filled(frame.passes.size, -1)
   for step, pass in sequence {
     if steps[pass] >= 0 { panic("a pass was ordered twice") }
@@ -122,6 +126,8 @@ fn order_of(frame: Frame, sequence: [Int]) -> Order {
 // The better of two quick orders: the one in the description, and one that runs each pass only when
 // another needs it.
 fn first_guess(frame: Frame) -> Order {
+  claim result.steps.size == frame.passes.size
+
   needs = graph_of(frame.passes.size, frame.dependencies())
   followers = needs.reversed()
   all = List.filled_by(frame.passes.size, pass => pass)
