@@ -1,13 +1,7 @@
 # Notes
 
 ## Open questions about the spec
-- **What if a kept pass reads or draws over what the `last` pass writes?** No order keeps both rules
-  1 and 9, so today that's refused as a mistake on the `last` line, which names both passes. The
-  other way is to chart it with the named pass as late as it can go, which gives up rule 9.
-- **Should "No order of these steps needs fewer" count orders that break the `last` line?** Today it
-  does, by rule 6. So where the line raises the peak, the chart says "another order may need fewer",
-  or "less", even if none that ends with that pass does. The other way is a new sentence, such as
-  "No order that ends with warp needs fewer."
+None.
 
 ## Rules that must always hold
 1. Every kept pass comes after the passes whose output it reads or draws over.
@@ -20,11 +14,11 @@
    most buffers.
 5. A pass is kept exactly when it writes an output, or writes something that a kept pass reads or
    later draws over. It keeps all its connections.
-6. When the chart says that no order does better, none does, even one that ignores a `last` line.
+6. The same description always gives the same chart. When that says that no order does better, none
+   does, even one that ignores a `last` line.
 7. Every bar fits its track, so a frame that's called within budget never needs more than that at
    any step.
-8. A description without a `last` line gives the same chart as it did before there were such lines.
-   If it has no sizes either, that's the chart from before there were sizes.
+8. A description without sizes that's still accepted gives the same chart as before.
 9. In every chart, the pass that's named last is in the final step, unless it was removed.
 10. A `last` line doesn't change which passes are removed or folded.
 11. `--out` never replaces a file whose text, unless blank, is all or part of the description.
@@ -53,7 +47,9 @@
 - A folded pair of buffers takes one track, drawn twice as thick. So there can be fewer tracks than
   buffers alive.
 - Among equally crowded orders, the search prefers shorter lifetimes, weighted by bytes if there are
-  sizes. The same description always gives the same chart.
+  sizes.
+- A frame of up to a few hundred passes takes a few seconds at most. With sizes, shadowed lights in
+  such a frame need no more than they do one at a time, however their stages are listed.
 - Frames of thousands of passes may get a quick order, and the chart says that another may do
   better.
 - If several steps are equally the most crowded, all their columns are red, and the first is marked.
@@ -70,6 +66,8 @@
   refused. So `last warp` is refused if there are only `warp.L` and `warp.R`.
 - A buffer or a pass may be called `read`, `write`, `pass`, `input`, `output`, `size` or `last`.
 - Lines end in LF or CR LF. Any other line break is refused, even in the middle of a comment.
+- Within a line, a control character is reported first, then an invisible one, and then a `#` that
+  touches a word.
 - One mistake is reported, with its line where it has one, and nothing is written. Mistakes within a
   line come first, from the top, and then those between lines. A mistake in the description is
   reported ahead of a budget that has no sizes to go by.

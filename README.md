@@ -134,8 +134,8 @@ that no plan gets past the checks unless they hold.
   if the chart says that no order needs less, since that sentence is about the most crowded step.
 
 **Only tested,** mostly against slow, plain models on random frames
-- Reading the description, its sizes and its `last` line, and refusing passes that wait in a circle,
-  or a last pass that another relies on.
+- Reading the description, its comments, its sizes and its `last` line, and refusing invisible
+  characters, passes that wait in a circle, or a last pass that another relies on.
 - That every description which is accepted gets a plan, and isn't stopped by a check.
 - That every matching chain is folded, and the reason that's given for one that isn't.
 - That a `last` line doesn't change what's folded, and has no effect if its pass is removed.
@@ -143,13 +143,18 @@ that no plan gets past the checks unless they hold.
 - That the chart is right when it says "No order of these steps needs fewer", or "less". This is
   tested against all orders, on frames of up to about 100 steps.
 - How good the order is, with or without a `last` line. A frame of a few dozen passes usually gets
-  the best. If the chart says that another order may do better, it may do far better: one frame of 97
-  passes with sizes gets twice the memory that it needs. Frames of several thousand passes get a
-  quick order, with no search. Listing the passes in a good order helps in both cases.
+  the best. Frames of up to 100 shadowed lights with sizes are tested to need no more than they do
+  one light at a time. But if the chart says that another order may do better, it may: a frame of
+  hundreds of passes isn't searched in full. Beyond about a thousand passes, the order may be a
+  quick one that needs many times the memory. Listing the passes in a good order helps in both
+  cases.
+- That a frame of up to a few hundred passes takes a few seconds at most. A script times about 50
+  whose passes can go in many orders, with and without sizes.
 - The picture, the text, rounding to MiB and the exit code. A script reads the SVG back, checks the
   rules on its bars, dots, numbers and budget, and checks that no labels collide. The text is tested
   on examples.
-- That a description without a `last` line gives the same chart as before. The same script compares
-  about 600 charts with sizes, and 600 without, with digests of the old ones.
+- That a description without sizes gives the same chart as before. Scripts compare over 600 such
+  charts with digests of the old ones. A frame with sizes may get another order in a new version,
+  though about 600 of those are pinned too.
 - That `-o` doesn't replace a file that holds all or part of the description. A test tries every run
   of one description's bytes, and a script tries names, links, redirections and pipes.
