@@ -71,6 +71,6 @@ None.
 - One mistake is reported, with its line where it has one, and nothing is written. Mistakes within a
   line come first, from the top, and then those between lines. A mistake in the description is
   reported ahead of a budget that has no sizes to go by.
-- `--out` can't name the description's own file either. It replaces any other file, except one that
-  it can't read and that's small enough to be part of the description.
+- `--out` refuses a file that it can't read, with exit 2, if that isn't empty and is small enough to
+  be part of the description. Nothing could show that replacing it keeps rule 11.
 - For `--out`, a file is blank if it has only Unicode's white space. A byte order mark isn't that.
