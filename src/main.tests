@@ -441,6 +441,45 @@ test "twins that differ in size stay apart" with scenarios {
     """)
 }
 
+test "eyes stay apart if a mirror reads only one, and an unread input takes no memory"
+    with scenarios {
+  description = """
+    input spare
+    output panel desktop
+    pass light.L writes color.L
+    pass light.R writes color.R
+    pass warp reads color.L color.R writes panel
+    pass mirror reads color.L writes desktop scratch
+    size 1024x1024x16 scratch spare
+    size 1024x1024x8 color.L color.R
+    size 1024x1024x4 panel
+    size 1024x1024x2 desktop
+    """
+  expect_plan(description, """
+    Headset frame
+    4 passes in 4 steps, 5 buffers on 4 tracks.
+    Most crowded: 26.00 MiB in 3 buffers alive at step 2, mirror. No order of these steps needs less.
+    The tracks take 30.00 MiB.
+
+    step  alive    MiB  pass
+       1      1   8.00  light.L
+       2      3  26.00  mirror
+       3      3  18.00  light.R
+       4      4  22.00  warp
+
+    track  from  to    MiB  buffer
+        1     2   2  16.00  scratch
+        1     3   4   8.00  color.R
+        2     1   4   8.00  color.L
+        3     4   4   4.00  panel
+        4     2   4   2.00  desktop
+
+    Removed buffers: spare.
+    Not folded (light): mirror reads color.L, but mirror doesn't read color.R.
+
+    """)
+}
+
 test "even a buffer that would be removed needs a size" with scenarios {
   description = """
     pass light writes hdr
@@ -452,6 +491,18 @@ test "even a buffer that would be removed needs a size" with scenarios {
   with_tool(() => {
     expect run_command("--text", input: description)
       == refusal(1, "line 3: `histogram` has no size; once one buffer has, they all need one")
+  })
+}
+
+test "a buffer can't be one byte over 64 GiB" with scenarios {
+  description = """
+    pass bake writes volume
+    output volume
+    size 68719476737 volume
+    """
+  with_tool(() => {
+    expect run_command("--text", input: description)
+      == refusal(1, "line 3: the size `68719476737` is more than 64 GiB")
   })
 }
 
@@ -546,6 +597,27 @@ test "one byte more than the budget is over it" with scenarios {
     track  from  to   MiB  buffer
         1     1   2  8.00  hdr
         2     2   2  4.01  ldr
+
+    """)
+}
+
+test "the largest buffer is charted, and can be over a budget" with scenarios {
+  description = """
+    pass bake writes volume
+    output volume
+    size 64x1024x1024x1024 volume
+    """
+  expect_budgeted(description, budget: 65535, exit_code: 3, expected: """
+    Headset frame
+    1 pass in 1 step, 1 buffer on 1 track.
+    Most crowded: 65536.00 MiB in 1 buffer alive at step 1, bake. No order of these steps needs less.
+    The tracks take 65536.00 MiB, over the budget of 65535 MiB.
+
+    step  alive       MiB  pass
+       1      1  65536.00  bake
+
+    track  from  to       MiB  buffer
+        1     1   1  65536.00  volume
 
     """)
 }
@@ -686,6 +758,44 @@ test "if the eyes aren't folded, only the one that's named goes last" with scena
     """)
 }
 
+test "with --no-fold, the eye that's named goes last, though its twin matches" with scenarios {
+  description = """
+    frame Hall, at dusk
+    output panel.L panel.R
+    pass light.L writes color.L
+    pass light.R writes color.R
+    pass warp.L reads color.L writes panel.L
+    pass warp.R reads color.R writes panel.R
+    last warp.R
+    size 1024x1024x8 color.L color.R
+    size 1024x1024x4 panel.L panel.R
+    """
+  expected = """
+    Hall, at dusk
+    4 passes in 4 steps, 4 buffers on 3 tracks.
+    Most crowded: 16.00 MiB in 3 buffers alive at step 4, warp.R. No order of these steps needs less.
+    The tracks take 16.00 MiB, within the budget of 16 MiB.
+
+    step  alive    MiB  pass
+       1      1   8.00  light.L
+       2      2  12.00  warp.L
+       3      2  12.00  light.R
+       4      3  16.00  warp.R
+
+    track  from  to   MiB  buffer
+        1     1   2  8.00  color.L
+        1     3   4  8.00  color.R
+        2     2   4  4.00  panel.L
+        3     4   4  4.00  panel.R
+
+    """
+  with_tool(() => {
+    write_file("hall.frame", description)
+    expect run_command("hall.frame --text --no-fold --budget 16")
+      == CommandResult { stdout: expected }
+  })
+}
+
 test "a last line doesn't keep a pass that contributes nothing" with scenarios {
   description = """
     output panel
@@ -737,6 +847,34 @@ test "where a last line raises the peak, the chart doesn't deny a better order" 
     """)
 }
 
+test "where a last line raises the memory, the chart doesn't deny a better order" with scenarios {
+  description = """
+    output panel desktop
+    pass warp writes panel scratch
+    pass mirror writes desktop
+    last warp
+    size 1024x1024x8 scratch
+    size 1024x1024x4 panel
+    size 1024x1024x2 desktop
+    """
+  expect_plan(description, """
+    Headset frame
+    2 passes in 2 steps, 3 buffers on 3 tracks.
+    Most crowded: 14.00 MiB in 3 buffers alive at step 2, warp. That's the least found; another order may need less.
+    The tracks take 14.00 MiB.
+
+    step  alive    MiB  pass
+       1      1   2.00  mirror
+       2      3  14.00  warp
+
+    track  from  to   MiB  buffer
+        1     2   2  8.00  scratch
+        2     2   2  4.00  panel
+        3     1   2  2.00  desktop
+
+    """)
+}
+
 test "a bad last line is refused, with its line" with scenarios {
   with_tool(() => {
     expect run_command("--text", input: mirrored + "last panel\n")
@@ -755,6 +893,49 @@ test "a last pass that can't be last gets no chart, and is reported first" with 
     expect run_command("-o out", input: input) == refusal(1, message)
     expect run_command("-o out --budget 64", input: input) == refusal(1, message)
     expect read_file("out") is none
+  })
+}
+
+test "a last pass that a mirror copies is reported ahead of a budget without sizes" with scenarios {
+  description = """
+    output panel desktop
+    pass warp writes panel
+    pass mirror reads panel writes desktop
+    last warp
+    """
+  with_tool(() => {
+    expect run_command("--text --budget 64", input: description) == refusal(
+      1,
+      "line 4: `warp` can't be last, since `mirror` reads or draws over what it writes",
+    )
+  })
+}
+
+test "passes can't wait in a circle, even if they'd be removed" with scenarios {
+  description = """
+    output panel
+    pass warp writes panel
+    pass blur reads glow writes soft
+    pass bloom reads soft writes glow
+    """
+  with_tool(() => {
+    expect run_command("--text", input: description)
+      == refusal(1, "line 3: passes wait in a circle: `blur` needs `bloom` needs `blur`")
+  })
+}
+
+test "a buffer can't be read between two writes" with scenarios {
+  description = """
+    output color
+    pass prepass writes depth
+    pass ssao reads depth writes ao
+    pass opaque reads ao writes color depth
+    """
+  with_tool(() => {
+    expect run_command("--text", input: description) == refusal(
+      1,
+      "line 3: `depth` is read between two writes; give the later picture a name of its own",
+    )
   })
 }
 
