@@ -14,9 +14,9 @@ pub type Order {
   claim every step, pass in @sequence { @steps.get(pass) == step }
   claim every pass, step in @steps { @sequence.get(step) == pass }
 
-// `is_fewest` is set only if no order has a lower peak, even one that ignores the frame's last
+// `is_optimal` is set only if no order has a lower peak, even one that ignores the frame's last
 // pass.
-pub data Choice { order: Order, is_fewest: Bool }
+pub data Choice { order: Order, is_optimal: Bool }
 
 // Roughly how many values one search may look at. It's counted and not timed, so that a frame
 // always gets the same chart.
@@ -56,13 +56,13 @@ pub fn choose(frame: Frame, effort: Int = default_effort) -> Choice {
 
   // Those searches only ruled out orders that end with the last pass, if there is one.
   Progress { best, floor, .. } = take progress
-  var is_fewest = best.peak == floor
-  if is_fewest and frame.last_pass is not none and best.peak > lower_bound {
+  var is_optimal = best.peak == floor
+  if is_optimal and frame.last_pass is not none and best.peak > lower_bound {
     any_order = Search(Frame { ..frame, last_pass: none }, best.steps)
-    is_fewest = any_order.run(best.peak - 1, width, takes_shortcuts: true) is :impossible
+    is_optimal = any_order.run(best.peak - 1, width, takes_shortcuts: true) is :impossible
   }
 
-  Choice { is_fewest, order: best }
+  Choice { is_optimal: is_optimal, order: best }
 }
 
 // Returns whether it found an order with no higher a peak than `target`.

@@ -62,7 +62,7 @@ test "the hungrier branch goes first" {
     """)
   expect first_guess(frame).peak == 5
   order = Order { sequence: [1, 2, 0, 3], steps: [2, 0, 1, 3], peak: 4 }
-  expect choose(frame) == Choice { order, is_fewest: true }
+  expect choose(frame) == Choice { order, is_optimal: true }
 }
 
 test "passes keep their listed order where it makes no difference" {
@@ -78,7 +78,7 @@ test "a small frame gets the best of all its orders" {
     frame = prune(random_frame(seed, 6)).frame
     chosen = choose(frame)
     expect play(frame, chosen.order) == chosen.order.peak
-    expect chosen.is_fewest and not can_stay_under(frame, chosen.order.peak)
+    expect chosen.is_optimal and not can_stay_under(frame, chosen.order.peak)
     if chosen.order.peak < first_guess(frame).peak { improved_count += 1 }
   }
 
@@ -94,7 +94,7 @@ test "a narrow search gives a legal order, and only calls it the best if it is" 
       chosen = choose(frame, effort)
       expect play(frame, chosen.order) == chosen.order.peak <= first_guess(frame).peak
       if chosen.order.peak > fewest {
-        expect not chosen.is_fewest
+        expect not chosen.is_optimal
         missed_count += 1
       }
     }
@@ -112,7 +112,7 @@ test "a frame with more passes than a word has bits" {
 
   frame = parse(text)
   chosen = choose(frame)
-  expect play(frame, chosen.order) == 3 and chosen.is_fewest
+  expect play(frame, chosen.order) == 3 and chosen.is_optimal
 }
 
 // Numbers the passes 64 apart, and fills the gaps with passes that have to run last. Those draw
@@ -140,7 +140,7 @@ test "the search tells apart passes that have the same bit in different words" {
     frame = prune(random_frame(seed, 6)).frame
     at_the_end = frame.buffers.count(buffer => buffer.is_output) + 1
     chosen = choose(spread_out(frame), effort: 1_000_000_000)
-    expect chosen.is_fewest and chosen.order.peak == max(choose(frame).order.peak, at_the_end)
+    expect chosen.is_optimal and chosen.order.peak == max(choose(frame).order.peak, at_the_end)
   }
 }
 
@@ -166,13 +166,13 @@ test "four dozen passes with sizes get an order that's known to be the best" {
   frame = with_sizes(parse(text), each(0..10))
   chosen = choose(frame, effort: default_effort / 10)
   _ = play(frame, chosen.order)
-  expect chosen.is_fewest
+  expect chosen.is_optimal
 }
 
 test "the last pass goes to the end, and the others keep their listed order" {
   text = "last a\npass a writes x\npass b writes y\npass c writes z\noutput z y x"
   chosen = choose(parse(text + each("", "\nsize 4096 x y z")), each(0, default_effort))
-  expect chosen.order.sequence == [1, 2, 0] and chosen.is_fewest
+  expect chosen.order.sequence == [1, 2, 0] and chosen.is_optimal
 }
 
 test "a last pass gets the best order that ends with it, and the fewest only if none beats that" {
@@ -186,13 +186,13 @@ test "a last pass gets the best order that ends with it, and the fewest only if 
       chosen = choose(frame)
       expect play(frame, chosen.order) == chosen.order.peak
       expect not can_stay_under(frame, chosen.order.peak)
-      expect chosen.is_fewest == (chosen.order.peak == fewest)
-      if chosen.is_fewest { free_count += 1 } else { costly_count += 1 }
+      expect chosen.is_optimal == (chosen.order.peak == fewest)
+      if chosen.is_optimal { free_count += 1 } else { costly_count += 1 }
 
       for effort in [0, 400, 1000] {
         hurried = choose(frame, effort)
         expect play(frame, hurried.order) == hurried.order.peak
-        expect hurried.order.peak == fewest or not hurried.is_fewest
+        expect hurried.order.peak == fewest or not hurried.is_optimal
       }
     }
   }

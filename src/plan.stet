@@ -28,7 +28,7 @@ pub data Plan {
   alive: List<Int>,        // How many buffers are alive at each step.
   memory: List<Int>,       // Their bytes. Without sizes, this is the same as `alive`.
   crowded_step: Int,
-  is_fewest: Bool,      // Whether it's certain that no order of these columns is less crowded.
+  is_optimal: Bool,     // Whether it's certain that no order of these columns is less crowded.
   is_kept: List<Bool>,  // For each of the passes that were described.
   removed_passes: List<Text>,
   removed_buffers: List<Text>,
@@ -138,7 +138,7 @@ pub fn make(described: Frame, should_fold: Bool, effort: Int = order.default_eff
   memory = tracks.alive_bytes(frame.buffers, steps, columns.size)
   crowded_step = tracks.most_crowded(memory)
 
-  // `is_fewest` is about the search's peak, so that has to be the one that's shown.
+  // `is_optimal` is about the search's peak, so that has to be the one that's shown.
   if memory[crowded_step] != chosen.order.peak { panic("the order was chosen for other buffers") }
 
   bars = pack_bars(frame, folding, steps, columns.size)
@@ -146,7 +146,7 @@ pub fn make(described: Frame, should_fold: Bool, effort: Int = order.default_eff
     track_sizes: size_tracks(bars),
     bars,
     crowded_step,
-    is_fewest: chosen.is_fewest,
+    is_optimal: chosen.is_optimal,
     frame,
     folding,
     steps,

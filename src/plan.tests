@@ -163,7 +163,7 @@ fn Plan.can_stay_under(self, limit: Int, keeps_final_step: Bool = false) -> Bool
   not beginnings.is_empty()
 }
 
-fn Plan.says_fewest(self) -> Bool { wording.crowding(self).contains("No order") }
+fn Plan.says_optimal(self) -> Bool { wording.crowding(self).contains("No order") }
 
 test "the order is chosen with a folded pair counting twice" {
   // The pass with more scratch buffers should go first. The eyes have four, but on two tracks.
@@ -178,7 +178,7 @@ test "the order is chosen with a folded pair counting twice" {
     true,
   )
   expect plan.sequence() == ["world.L+world.R", "hud", "blend"]
-  expect plan.peak() == 6 and plan.says_fewest()
+  expect plan.peak() == 6 and plan.says_optimal()
 }
 
 test "a frame gets the best of all the orders of its steps, folded or not" {
@@ -189,7 +189,7 @@ test "a frame gets the best of all the orders of its steps, folded or not" {
     stages = 5 + seed % 10
     described = if seed < 200 { random_frame(seed, stages) } else { scrambled_frame(seed, stages) }
     plan = make(described, should_fold)
-    expect plan.says_fewest() and not plan.can_stay_under(plan.peak())
+    expect plan.says_optimal() and not plan.can_stay_under(plan.peak())
     expect plan.can_stay_under(plan.peak() + 1)  // Or the model could just be ruling out too much.
     if plan.peak() < make(described, should_fold, effort: 0).peak() {
       improved_count += 1
@@ -210,9 +210,9 @@ test "after a narrow search, a folded plan only says that it's the best if it is
       plan = make(described, true, effort)
       if plan.columns.all(passes => passes.size == 1) { continue }
       if plan.can_stay_under(plan.peak()) {
-        expect not plan.says_fewest()
+        expect not plan.says_optimal()
         missed_count += 1
-      } else if plan.says_fewest() {
+      } else if plan.says_optimal() {
         certain_count += 1
       }
     }
@@ -249,7 +249,7 @@ test "a frame with sizes gets the order that needs the least memory, whatever it
     stages = 5 + seed % 10
     unsized = if seed < 200 { random_frame(seed, stages) } else { scrambled_frame(seed, stages) }
     plan = make(with_sizes(unsized, seed), should_fold)
-    expect plan.says_fewest() and not plan.can_stay_under(plan.peak())
+    expect plan.says_optimal() and not plan.can_stay_under(plan.peak())
     expect plan.can_stay_under(plan.peak() + 1)
     fewest = make(unsized, should_fold).peak()
     if plan.alive.any(count => count > fewest) { more_buffers_count += 1 }
@@ -266,11 +266,11 @@ test "after a narrow search, a plan only says that it needs the least memory if 
     for effort in [0, 1000, 3000, 10_000] {
       plan = make(described, true, effort)
       if plan.can_stay_under(plan.peak()) {
-        expect not plan.says_fewest()
+        expect not plan.says_optimal()
         expect wording.crowding(plan)
           .ends_with("That's the least found; another order may need less.")
         missed_count += 1
-      } else if plan.says_fewest() {
+      } else if plan.says_optimal() {
         certain_count += 1
       }
     }
@@ -330,7 +330,7 @@ test "a last line changes only the order, to the best that ends with its pass" {
       expect plan.columns.last() is some(passes) and passes.has(last)
       expect not plan.can_stay_under(plan.peak(), keeps_final_step: true)
       expect plan.can_stay_under(plan.peak() + 1, keeps_final_step: true)
-      expect plan.says_fewest() == not plan.can_stay_under(plan.peak())
+      expect plan.says_optimal() == not plan.can_stay_under(plan.peak())
       if plan.peak() > plain.peak() { costly_count += 1 }
       if plan.folding.pass_partners[last] != last { pair_count += 1 }
     }

@@ -72,7 +72,7 @@ pub fn crowding(plan: Plan) -> Text {
   count = plan.alive[plan.crowded_step].with_noun("buffer", "buffers")
   amount = if plan.frame.has_sizes { "{in_mib(plan.peak())} MiB in {count}" } else { count }
   moment = "step {plan.crowded_step + 1}, {pass_label(plan, plan.crowded_step)}"
-  "Most crowded: {amount} alive at {moment}. {verdict(plan.frame.has_sizes, plan.is_fewest)}"
+  "Most crowded: {amount} alive at {moment}. {verdict(plan.frame.has_sizes, plan.is_optimal)}"
 }
 
 // The heading's last sentence, if the frame has sizes.
