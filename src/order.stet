@@ -29,8 +29,16 @@ const bisection_narrowing = 32
 // How many searches of full width may then try to beat its peak.
 const max_wide_searches = 3
 
-// The best order of a frame so far, and a peak that none can get under.
-type Progress { frame: read Frame, search: Search, best: Order, floor: Int }
+// The best order of a frame so far, and what's known about how low a peak can get.
+type Progress {
+  frame: read Frame,
+  search: Search,
+  full_width: Int,  // The widest search that the effort allows, or 0 if the frame is too large.
+  best: Order,
+  bound: Int,  // No order has a lower peak, whichever pass it ends with.
+  // Searches have ruled out lower peaks, but only in orders that end with the last pass, if any.
+  searched_floor: Int = 0,
+}
   claim @best.steps.size == @frame.passes.size
 
 // Finding the best order is NP-hard. This bisects on the peak, with searches that are complete for
@@ -38,69 +46,83 @@ type Progress { frame: read Frame, search: Search, best: Order, floor: Int }
 pub fn choose(frame: Frame, effort: Int = default_effort) -> Choice {
   claim result.order.steps.size == frame.passes.size
 
+  var progress = Progress(frame, effort)
+  if frame.has_sizes { progress.lower_memory(effort) } else { progress.lower_count() }
+  Choice { is_optimal: progress.is_optimal(), order: progress.best }
+}
+
+fn Progress.new(frame: Frame, effort: Int) -> Progress {
+  claim result.frame == frame
+
   guess = first_guess(frame)
   search = Search(frame, guess.steps)
   frame_size = frame.passes.size + frame.buffers.sum(buffer => buffer.users().size)
-  width = effort / frame_size / frame.passes.size
+  full_width = effort / frame_size / frame.passes.size
+  Progress { frame, bound: search.lower_bound(), search, full_width, best: guess }
+}
 
-  // Frames without sizes get no slides, shortcuts or bound on the first step, since those would
-  // change charts that people already have.
-  lower_bound =
-    max(search.lower_bound(), if frame.has_sizes { search.first_step_bound() } else { 0 })
-  var progress = Progress { frame, search, best: guess, floor: lower_bound }
-  if width > 0 and frame.has_sizes {
-    progress.lower_memory(width, effort)
-  } else if width > 0 {
-    progress.bisect(width)
+// Orders a frame without sizes. The extra bound, the slides and the shortcuts of `lower_memory`
+// would change charts that people already have.
+fn Progress.lower_count(edit self) {
+  if @full_width > 0 { @bisect(@full_width, takes_shortcuts: false) }
+}
+
+// Orders a frame with sizes. A limit in bytes rules out few orders of the small buffers, so its
+// searches take shortcuts to finish, and slides mend what they miss.
+fn Progress.lower_memory(edit self, effort: Int) {
+  @bound = max(@bound, @search.first_step_bound())
+  if @full_width <= 0 { return }
+  @slide_passes(effort)
+  @bisect(@full_width.ceil_div(bisection_narrowing), takes_shortcuts: true)
+  for _ in 0..max_wide_searches {
+    if @best.peak == @floor() { break }
+    if not @try_for(@best.peak - 1, @full_width, takes_shortcuts: true) { break }
+    @slide_passes(effort)
   }
 
-  // Those searches only ruled out orders that end with the last pass, if there is one.
-  Progress { best, floor, .. } = take progress
-  var is_optimal = best.peak == floor
-  if is_optimal and frame.last_pass is not none and best.peak > lower_bound {
-    any_order = Search(Frame { ..frame, last_pass: none }, best.steps)
-    is_optimal = any_order.run(best.peak - 1, width, takes_shortcuts: true) is :impossible
-  }
+  // Shortcuts and slides keep the peak as low, but may not keep the lifetimes as short.
+  _ = @try_for(@best.peak, @full_width, takes_shortcuts: false)
+}
 
-  Choice { is_optimal: is_optimal, order: best }
+// Whether it's certain that no order has a lower peak, even one that ignores the last pass.
+fn Progress.is_optimal(self) -> Bool {
+  if @best.peak == @bound { return true }
+  @best.peak == @searched_floor and (@frame.last_pass is none or @last_pass_costs_nothing())
+}
+
+// Whether it's certain that letting the last pass go anywhere wouldn't lower the peak. This keeps
+// no order that it finds, so it takes shortcuts with or without sizes.
+fn Progress.last_pass_costs_nothing(self) -> Bool {
+  any_order = Search(Frame { ..@frame, last_pass: none }, @best.steps)
+  any_order.run(@best.peak - 1, @full_width, takes_shortcuts: true) is :impossible
+}
+
+// The lowest peak that's still worth searching for.
+fn Progress.floor(self) -> Int { max(@bound, @searched_floor) }
+
+fn Progress.bisect(edit self, width: Int, takes_shortcuts: Bool) {
+  // The first search has the peak that's already reached, since it may shorten the lifetimes.
+  _ = @try_for(@best.peak, width, takes_shortcuts)
+  var untried = @floor()
+  while untried < @best.peak {
+    target = (untried + @best.peak) / 2
+    if not @try_for(target, width, takes_shortcuts) { untried = target + 1 }
+  }
 }
 
 // Returns whether it found an order with no higher a peak than `target`.
-fn Progress.try_for(edit self, target: Int, width: Int) -> Bool {
-  // A limit in bytes rules out few orders of the small buffers, so it takes shortcuts to finish.
-  match @search.run(target, width, takes_shortcuts: @frame.has_sizes) {
+fn Progress.try_for(edit self, target: Int, width: Int, takes_shortcuts: Bool) -> Bool {
+  match @search.run(target, width, takes_shortcuts) {
     :found(sequence) => {
       @best = order_of(@frame, sequence)
       if @best.peak > target { panic("the search miscounted the buffers") }
       return true
     }
-    :impossible => @floor = target + 1
+    :impossible => @searched_floor = target + 1
     :gave_up => {}
   }
 
   false
-}
-
-fn Progress.bisect(edit self, width: Int) {
-  // The first search has the peak that's already reached, since it may shorten the lifetimes.
-  _ = @try_for(@best.peak, width)
-  var untried = @floor
-  while untried < @best.peak {
-    target = (untried + @best.peak) / 2
-    if not @try_for(target, width) { untried = target + 1 }
-  }
-}
-
-fn Progress.lower_memory(edit self, width: Int, effort: Int) {
-  @slide_passes(effort)
-  @bisect(width.ceil_div(bisection_narrowing))
-  for _ in 0..max_wide_searches {
-    if @best.peak == @floor or not @try_for(@best.peak - 1, width) { break }
-    @slide_passes(effort)
-  }
-
-  // Shortcuts and slides keep the peak as low, but may not keep the lifetimes as short.
-  if @search.run(@best.peak, width) is :found(sequence) { @best = order_of(@frame, sequence) }
 }
 
 // The order is left as it is unless its peak gets lower.

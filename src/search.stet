@@ -133,7 +133,7 @@ pub fn Search.first_step_bound(self) -> Int {
 //
 // A shortcut is a move that fits, and leaves no more alive than there was. Putting it off can't
 // help any other pass to fit, so an ending that has one needs no other moves.
-pub fn Search.run(self, max_alive: Int, width: Int, takes_shortcuts: Bool = false) -> Outcome {
+pub fn Search.run(self, max_alive: Int, width: Int, takes_shortcuts: Bool) -> Outcome {
   require width > 0
 
   var endings: List<Ending> = [@start], is_complete = true
