@@ -4,6 +4,7 @@ import ./frame { Frame, graph_of }
 import ./search { Search }
 import ./slide
 import ./tracks
+import ./workload { Workload }
 
 pub type Order {
   pub readonly sequence: List<Int>,  // The pass at each step.
@@ -32,6 +33,7 @@ const max_wide_searches = 3
 // The best order of a frame so far, and what's known about how low a peak can get.
 type Progress {
   frame: read Frame,
+  workload: read Workload,
   search: Search,
   full_width: Int,  // The widest search that the effort allows, or 0 if the frame is too large.
   best: Order,
@@ -46,19 +48,20 @@ type Progress {
 pub fn choose(frame: Frame, effort: Int = default_effort) -> Choice {
   claim result.order.steps.size == frame.passes.size
 
-  var progress = Progress(frame, effort)
+  workload = Workload(frame)
+  var progress = Progress(frame, workload, effort)
   if frame.has_sizes { progress.lower_memory(effort) } else { progress.lower_count() }
   Choice { is_optimal: progress.is_optimal(), order: progress.best }
 }
 
-fn Progress.new(frame: Frame, effort: Int) -> Progress {
+fn Progress.new(frame: Frame, workload: Workload, effort: Int) -> Progress {
   claim result.frame == frame
 
   guess = first_guess(frame)
-  search = Search(frame, guess.steps)
+  search = Search(workload, guess.steps)
   frame_size = frame.passes.size + frame.buffers.sum(buffer => buffer.users().size)
   full_width = effort / frame_size / frame.passes.size
-  Progress { frame, bound: search.lower_bound(), search, full_width, best: guess }
+  Progress { frame, workload, search, full_width, best: guess, bound: workload.lower_bound() }
 }
 
 // Orders a frame without sizes. The extra bound, the slides and the shortcuts of `lower_memory`
@@ -70,7 +73,7 @@ fn Progress.lower_count(edit self) {
 // Orders a frame with sizes. A limit in bytes rules out few orders of the small buffers, so its
 // searches take shortcuts to finish, and slides mend what they miss.
 fn Progress.lower_memory(edit self, effort: Int) {
-  @bound = max(@bound, @search.first_step_bound())
+  @bound = max(@bound, @workload.first_step_bound())
   if @full_width <= 0 { return }
   @slide_passes(effort)
   @bisect(@full_width.ceil_div(bisection_narrowing), takes_shortcuts: true)
@@ -93,8 +96,9 @@ fn Progress.is_optimal(self) -> Bool {
 // Whether it's certain that letting the last pass go anywhere wouldn't lower the peak. This keeps
 // no order that it finds, so it takes shortcuts with or without sizes.
 fn Progress.last_pass_costs_nothing(self) -> Bool {
-  any_order = Search(Frame { ..@frame, last_pass: none }, @best.steps)
-  any_order.run(@best.peak - 1, @full_width, takes_shortcuts: true) is :impossible
+  any_order = Workload(Frame { ..@frame, last_pass: none })
+  Search(any_order, @best.steps).run(@best.peak - 1, @full_width, takes_shortcuts: true)
+    is :impossible
 }
 
 // The lowest peak that's still worth searching for.
@@ -127,7 +131,7 @@ fn Progress.try_for(edit self, target: Int, width: Int, takes_shortcuts: Bool) -
 
 // The order is left as it is unless its peak gets lower.
 fn Progress.slide_passes(edit self, effort: Int) {
-  slid = order_of(@frame, slide.improve(@search, @best.sequence, effort))
+  slid = order_of(@frame, slide.improve(@workload, @best.sequence, effort))
   if slid.peak < @best.peak { @best = slid }
 }
 

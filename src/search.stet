@@ -4,23 +4,14 @@
 // needs it. Which buffers are alive depends on the set of passes that are placed, and not on their
 // order, so one partial order stands for all those with the same set. If there are too many sets,
 // it keeps the most promising, as a beam search does.
-import graph
-import ./frame { Frame, graph_of }
+import ./workload { Workload }
 
 pub type Outcome =
   | found(List<Int>)  // The passes, in order.
   | impossible        // Every order was ruled out.
   | gave_up
 
-pub type Search {
-  pub readonly needs: graph.Graph,
-  pub readonly uses: List<List<Int>>,  // The buffers that each pass reads or writes.
-  pub readonly buffers: List<Usage>,
-  tie_breaks: List<Int>,
-  start: Ending,
-}
-
-pub data Usage { bytes: Int, user_count: Int, is_input: Bool, is_output: Bool }
+pub type Search { workload: read Workload, tie_breaks: List<Int>, start: Ending }
 
 // The last few passes of an order.
 data Ending {
@@ -75,58 +66,20 @@ fn Shortlist.best_first(self) -> List<Move> {
   moves
 }
 
-// The pass that's named last is ordered as if it needed each of the others.
-fn waits_of_last_pass(frame: Frame) -> List<(Int, Int)> {
-  last = frame.last_pass else return []
-  List.filled_by(frame.passes.size, pass => (last, pass)).filter(pair => pair.1 != last)
-}
-
 // Where it makes no difference, passes keep the order that they have in `preferred_steps`.
-pub fn Search.new(frame: Frame, preferred_steps: [Int]) -> Search {
-  pass_count = frame.passes.size
-  needs = graph_of(pass_count, frame.dependencies() + waits_of_last_pass(frame))
-  var followers_left = List.filled(pass_count, 0), uses = List.filled(pass_count, List<Int>())
-  for needed in needs.targets { followers_left[needed] += 1 }
-  for id, buffer in frame.buffers {
-    for pass in buffer.users() { uses[pass].push(id) }
-  }
-
-  buffers = frame.buffers.map(buffer => {
-    Usage {
-      bytes: buffer.bytes,
-      user_count: buffer.users().size,
-      is_input: buffer.is_input,
-      is_output: buffer.is_output,
-    }
-  })
-
+pub fn Search.new(workload: Workload, preferred_steps: [Int]) -> Search {
+  pass_count = workload.uses.size
+  var followers_left = List.filled(pass_count, 0)
+  for needed in workload.needs.targets { followers_left[needed] += 1 }
   start = Ending {
     placed: List.filled(pass_count.ceil_div(64), u64(0)),
     ready: List.filled_by(pass_count, pass => pass).filter(pass => followers_left[pass] == 0),
     followers_left,
-    users_left: buffers.map(buffer => buffer.user_count),
-    alive: buffers.filter(buffer => buffer.is_output).sum(buffer => buffer.bytes),
+    users_left: workload.buffers.map(buffer => buffer.user_count),
+    alive: workload.output_bytes(),
   }
 
-  Search { needs, uses, buffers, tie_breaks: preferred_steps, start }
-}
-
-// No order has a lower peak than this, since a pass's buffers are all alive together, and so are
-// the inputs, and so are the outputs.
-pub fn Search.lower_bound(self) -> Int {
-  pass_bytes = @uses.map(used => used.sum(id => @buffers[id].bytes))
-  widest_pass = pass_bytes.max() else panic("a frame has a pass")
-  inputs = @buffers.filter(buffer => buffer.is_input).sum(buffer => buffer.bytes)
-  max(widest_pass, max(@start.alive, inputs))
-}
-
-// Nor is any peak lower than this, since the first step has all the inputs and a pass's other
-// buffers.
-pub fn Search.first_step_bound(self) -> Int {
-  inputs = @buffers.filter(buffer => buffer.is_input).sum(buffer => buffer.bytes)
-  others =
-    @uses.map(used => used.filter(id => not @buffers[id].is_input).sum(id => @buffers[id].bytes))
-  inputs + (others.min() else panic("a frame has a pass"))
+  Search { workload, tie_breaks: preferred_steps, start }
 }
 
 // Keeps at most `width` endings of each length.
@@ -137,7 +90,7 @@ pub fn Search.run(self, max_alive: Int, width: Int, takes_shortcuts: Bool) -> Ou
   require width > 0
 
   var endings: List<Ending> = [@start], is_complete = true
-  for _ in 0..@uses.size {
+  for _ in 0..@workload.uses.size {
     var shortlist = Shortlist { width }, moves = List<Move>()
     for index, ending in endings {
       @list_moves(edit moves, ending, index, max_alive, takes_shortcuts)
@@ -170,13 +123,11 @@ fn Search.list_moves(
   moves.clear()
   for pass in ending.ready {
     var dying = 0, born = 0
-    for id in @uses[pass] {
-      buffer = @buffers[id]
-      if ending.users_left[id] == buffer.user_count and not buffer.is_output {
-        dying += buffer.bytes
-      }
-
-      if ending.users_left[id] == 1 and not buffer.is_input { born += buffer.bytes }
+    for id in @workload.uses[pass] {
+      buffer = @workload.buffers[id]
+      use = ending.users_left[id]  // This pass would be the latest of those that are left.
+      if buffer.ends_at(use) { dying += buffer.bytes }
+      if buffer.begins_at(use) { born += buffer.bytes }
     }
 
     during = ending.alive + dying
@@ -200,8 +151,8 @@ fn Search.extend(self, ending: Ending, move: Move) -> Ending {
   longer.backward.push(move.pass)
   add_bit(edit longer.placed, move.pass)
   longer.ready.retain(pass => pass != move.pass)
-  for id in @uses[move.pass] { longer.users_left[id] -= 1 }
-  for needed in @needs.successors(move.pass) {
+  for id in @workload.uses[move.pass] { longer.users_left[id] -= 1 }
+  for needed in @workload.needs.successors(move.pass) {
     longer.followers_left[needed] -= 1
     if longer.followers_left[needed] == 0 { longer.ready.push(needed) }
   }

@@ -2,8 +2,7 @@
 //
 // A search that has run out of width can't tell that a cheap move will keep a large buffer alive
 // for most of the frame. A slide is judged on a whole order, so it can.
-import graph
-import ./search { Search, Usage }
+import ./workload { Workload }
 
 // How hard some steps are on memory. Most slides can't lower the peak by themselves, so they're
 // also judged by how many steps have it, and then by a sum in which crowded steps weigh the most.
@@ -28,29 +27,29 @@ fn Strain.with_step(self, bytes: Int) -> Strain {
 // A frame in which some of the passes have run. Which buffers are alive doesn't depend on their
 // order, so they can be run and taken back in any.
 type Playback {
-  uses: List<List<Int>>,
-  buffers: List<Usage>,
+  workload: read Workload,
   users_run: List<Int>,  // For each buffer, how many of its passes have run.
   alive: Int,            // The bytes that are alive after those passes.
   work: Int = 0,         // Roughly how many values have been looked at.
 }
 
-fn Playback.new(uses: [List<Int>], buffers: [Usage]) -> Playback {
-  alive = buffers.filter(buffer => buffer.is_input).sum(buffer => buffer.bytes)
-  Playback { uses, buffers, users_run: List.filled(buffers.size, 0), alive }
+fn Playback.new(workload: Workload) -> Playback {
+  users_run = List.filled(workload.buffers.size, 0)
+  Playback { workload, users_run, alive: workload.input_bytes() }
 }
 
 // Returns the bytes that are alive while the pass runs.
 fn Playback.run(edit self, pass: Int) -> Int {
   var dying = 0
-  for id in @uses[pass] {
-    buffer = @buffers[id]
-    if @users_run[id] == 0 and not buffer.is_input { @alive += buffer.bytes }
+  for id in @workload.uses[pass] {
+    buffer = @workload.buffers[id]
     @users_run[id] += 1
-    if @users_run[id] == buffer.user_count and not buffer.is_output { dying += buffer.bytes }
+    use = @users_run[id]
+    if buffer.begins_at(use) { @alive += buffer.bytes }
+    if buffer.ends_at(use) { dying += buffer.bytes }
   }
 
-  @work += 2 + @uses[pass].size
+  @work += 2 + @workload.uses[pass].size
   @alive -= dying
   @alive + dying
 }
@@ -58,11 +57,12 @@ fn Playback.run(edit self, pass: Int) -> Int {
 // Returns the bytes that were alive while the pass ran, if it was the latest.
 fn Playback.take_back(edit self, pass: Int) -> Int {
   var born = 0
-  for id in @uses[pass] {
-    buffer = @buffers[id]
-    if @users_run[id] == buffer.user_count and not buffer.is_output { @alive += buffer.bytes }
+  for id in @workload.uses[pass] {
+    buffer = @workload.buffers[id]
+    use = @users_run[id]
     @users_run[id] -= 1
-    if @users_run[id] == 0 and not buffer.is_input { born += buffer.bytes }
+    if buffer.ends_at(use) { @alive += buffer.bytes }
+    if buffer.begins_at(use) { born += buffer.bytes }
   }
 
   @alive -= born
@@ -71,24 +71,15 @@ fn Playback.take_back(edit self, pass: Int) -> Int {
 
 // Returns an order that's as legal as `sequence`, and whose peak is no higher. It stops when no
 // slide helps, or when it has looked at roughly `effort` values.
-pub fn improve(search: Search, take sequence: List<Int>, effort: Int) -> List<Int> {
+pub fn improve(workload: Workload, take sequence: List<Int>, effort: Int) -> List<Int> {
   // To slide a pass later is to slide it earlier in a frame that runs backward.
-  followers = search.needs.reversed()
-  backward = search.buffers.map(buffer => {
-    Usage { ..buffer, is_input: buffer.is_output, is_output: buffer.is_input }
-  })
-
+  backward = workload.reversed()
   var effort_left = effort
   while effort_left > 0 {
     earlier = copy sequence
-    effort_left -= sweep(
-      edit sequence,
-      search.needs,
-      Playback(search.uses, search.buffers),
-      effort_left,
-    )
+    effort_left -= sweep(edit sequence, workload, effort_left)
     sequence.reverse()
-    effort_left -= sweep(edit sequence, followers, Playback(search.uses, backward), effort_left)
+    effort_left -= sweep(edit sequence, backward, effort_left)
     sequence.reverse()
     if sequence == earlier { break }
   }
@@ -97,18 +88,14 @@ pub fn improve(search: Search, take sequence: List<Int>, effort: Int) -> List<In
 }
 
 // Slides each pass in turn to its best earlier step, and returns the work that it took.
-fn sweep(
-  edit sequence: List<Int>,
-  needs: graph.Graph,
-  take playback: Playback,
-  effort: Int,
-) -> Int {
+fn sweep(edit sequence: List<Int>, workload: Workload, effort: Int) -> Int {
+  var playback = Playback(workload)
   var memory = sequence.map(pass => playback.run(pass))
   for pass in sequence { _ = playback.take_back(pass) }
   for from in 0..sequence.size {
     if playback.work >= effort { break }
     _ = playback.run(sequence[from])
-    (to, slides) = best_slide(sequence[..from + 1], memory, needs, edit playback)
+    (to, slides) = best_slide(sequence[..from + 1], memory, edit playback)
     sequence[to..from + 1].sort_by(pass => not slides[pass])
     for step in to..from + 1 { _ = playback.take_back(sequence[step]) }
     for step in to..from + 1 { memory[step] = playback.run(sequence[step]) }
@@ -119,12 +106,7 @@ fn sweep(
 
 // Slides the latest of the passes that have run toward the start. It pushes ahead of it any that it
 // needs, and overtakes the others. Returns the step where they'd best begin, and which they are.
-fn best_slide(
-  have_run: [Int],
-  memory: [Int],
-  needs: graph.Graph,
-  edit playback: Playback,
-) -> (Int, List<Bool>) {
+fn best_slide(have_run: [Int], memory: [Int], edit playback: Playback) -> (Int, List<Bool>) {
   from = have_run.size - 1
   var before: List<Strain> = [Strain {}], after = Strain {}
   for step, bytes in memory { before.push(before[step].with_step(bytes)) }
@@ -137,7 +119,7 @@ fn best_slide(
   for step, pass in reverse have_run {
     if slides[pass] {
       sliding.push(pass)
-      for needed in needs.successors(pass) { slides[needed] = true }
+      for needed in playback.workload.needs.successors(pass) { slides[needed] = true }
       continue
     }
 

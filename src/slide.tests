@@ -6,7 +6,7 @@ import ./prune { prune }
 import ./tracks
 
 fn improved(frame: Frame, sequence: [Int], effort: Int = order.default_effort) -> List<Int> {
-  improve(Search(frame, sequence), sequence, effort)
+  improve(Workload(frame), sequence, effort)
 }
 
 fn steps_of(sequence: [Int]) -> List<Int> {
