@@ -1,18 +1,16 @@
 // Draws a plan as SVG: passes across the top, buffers on tracks beneath them, and then the
 // crowding.
 import markup
-import unicode/wrapping
 import ./bars { Bar }
 import ./frame { eye_of }
 import ./layout {
-  Layout, caption_line_height, crowding_height, label_offset, line_height, margin, text_width,
-  track_height,
+  Layout, allocation_y, caption_line_height, crowding_height, crowding_y, label_offset, margin,
+  text_width, title_y, totals_y, track_height,
 }
 import ./plan { Budget, Plan }
 import ./wording
 
 const style: Html = embed "style.html"
-const max_note_width = 1100
 
 // These are also the names of classes in the style sheet.
 type Tint = left | right | shared
@@ -29,41 +27,28 @@ fn tints_of(first_name: Str, count: Int) -> List<Tint> {
 }
 
 pub fn draw(plan: Plan, budget: Budget? = none) -> Text {
-  layout = Layout(plan)
-  legend_y = layout.crowding_bottom + 62
-  note_width = min(layout.width - 2 * margin, max_note_width)
-  notes = wording.notes(plan).flat_map(note => {
-    wrapping.at_spaces(note, F64(note_width), line => F64(text_width(line)))
-  })
-
-  var note_lines = List<Html>(), width = layout.width
-  for at, note in notes {
-    y = legend_y + 34 + at * line_height
-    note_lines.push("<text class='quiet' x='{margin}' y='{y}'>{note}</text>\n")
-    width = max(width, text_width(note) + 2 * margin)  // One long name can't be wrapped.
-  }
-
-  var allocation: Html = ""
-  if wording.allocation(plan, budget) is some(sentence) {
-    ink = if budget is some(limit) and not plan.is_within(limit) { "alarm" } else { "quiet" }
-    allocation = "<text class='{ink}' x='{margin}' y='104'>{sentence}</text>\n"
-    width = max(width, text_width(sentence) + 2 * margin)
-  }
-
-  height = legend_y + 34 + notes.size * line_height
+  layout = Layout(plan, budget)
+  (width, height) = (layout.width, layout.height())
   rows = lanes(plan, layout) + crowding(plan, layout) + passes(plan, layout) + bars(plan, layout)
   svg: Html = """
     <svg xmlns="http://www.w3.org/2000/svg" width="{width}" height="{height}" viewBox="0 0 {width} {height}">
     <title>{wording.title(plan)}</title>
     {style}<rect class="paper" width="{width}" height="{height}"/>
-    <text class="title" x="{margin}" y="42">{wording.title(plan)}</text>
-    <text class="quiet" x="{margin}" y="66">{wording.totals(plan)}</text>
-    <text class="alarm" x="{margin}" y="85">{wording.crowding(plan)}</text>
-    {allocation}{rows}
-    {legend(legend_y)}{note_lines}</svg>
+    <text class="title" x="{margin}" y="{title_y}">{wording.title(plan)}</text>
+    <text class="quiet" x="{margin}" y="{totals_y}">{wording.totals(plan)}</text>
+    <text class="alarm" x="{margin}" y="{crowding_y}">{wording.crowding(plan)}</text>
+    {allocation(plan, budget)}{rows}
+    {legend(layout.legend_y())}{notes(layout)}</svg>
 
     """
   svg.xml()
+}
+
+// The heading's fourth line, if it has one.
+fn allocation(plan: Plan, budget: Budget?) -> Html {
+  sentence = wording.allocation(plan, budget) else return ""
+  ink = if budget is some(limit) and not plan.is_within(limit) { "alarm" } else { "quiet" }
+  "<text class='{ink}' x='{margin}' y='{allocation_y}'>{sentence}</text>\n"
 }
 
 // Draws the lines of a caption one above another, with the last at `y`.
@@ -221,6 +206,15 @@ fn legend(y: Int) -> List<Html> {
   for (label, tints) in colors {
     parts.push("{strands(x, x + 28, y, tints)}<text x='{x + 35}' y='{y + 4}'>{label}</text>\n")
     x += 59 + text_width(label)
+  }
+
+  parts
+}
+
+fn notes(layout: Layout) -> List<Html> {
+  var parts = List<Html>()
+  for at, line in layout.note_lines {
+    parts.push("<text class='quiet' x='{margin}' y='{layout.note_y(at)}'>{line}</text>\n")
   }
 
   parts

@@ -30,8 +30,10 @@ test "a long name widens its own step, and stays on the page" {
 
 test "the page is wide enough for a long name in a note" {
   name = "w".repeat(200)
-  svg = chart_of("pass a writes x\npass {name}\noutput x")
-  expect svg.contains("viewBox=\"0 0 {text_width("{name}.") + 2 * margin} ")
+  plan = planning.make(parse("pass a writes x\npass {name}\noutput x"), true)
+  layout = Layout(plan)
+  expect layout.width == text_width("{name}.") + 2 * margin
+  expect draw(plan).contains("viewBox=\"0 0 {layout.width} {layout.height()}\"")
 }
 
 const two_passes = "pass light writes hdr\npass tone reads hdr writes ldr\noutput ldr\n"

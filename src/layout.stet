@@ -1,33 +1,41 @@
-// Where the chart's columns and rows go, in pixels.
+// How large the chart's page is, and where its heading, columns, rows and notes go, in pixels.
 import unicode
-import ./plan { Plan }
+import unicode/wrapping
+import ./plan { Budget, Plan }
 import ./wording
 
 pub const margin = 28
 pub const track_height = 38
 pub const crowding_height = 64
-pub const line_height = 19
 pub const caption_line_height = 15
 
 // How far a buffer's name starts from its bar's first step.
 pub const label_offset = 9
 
+// The heading's lines. Only a frame with sizes has the fourth.
+pub const title_y = 42
+pub const totals_y = title_y + 24
+pub const crowding_y = totals_y + line_height
+pub const allocation_y = crowding_y + line_height
+
+const line_height = 19
 const min_tracks_left = 92
 const min_mark_width = 44
 const min_step_width = 58
 const roomy_step_width = 120
 const min_width = 820
-const heading_height = 104
+const max_note_width = 1100
 
 pub data Layout {
+  width: Int,
   step_xs: List<Int>,
   tracks_left: Int,
   tracks_right: Int,
-  width: Int,
   passes_y: Int,
   tracks_bottom: Int,
   crowding_bottom: Int,
   mark_width: Int,
+  note_lines: List<Text>,  // The notes, wrapped to fit the page.
 }
 
 // All text is in a fixed-width font, whose characters are a little over 0.6 of its size.
@@ -76,38 +84,66 @@ fn step_edges(plan: Plan, tracks_left: Int, column_width: Int) -> List<Int> {
   edges
 }
 
-pub fn Layout.new(plan: Plan) -> Layout {
+// The width of the heading's longest line, and the baseline of its last.
+fn measure_heading(plan: Plan, budget: Budget?) -> (Int, Int) {
+  width = max(
+    text_width(wording.title(plan), 20),
+    max(text_width(wording.totals(plan)), text_width(wording.crowding(plan))),
+  )
+  allocation = wording.allocation(plan, budget) else return (width, crowding_y)
+  (max(width, text_width(allocation)), allocation_y)
+}
+
+fn wrap_notes(plan: Plan, page_width: Int) -> List<Text> {
+  room = min(page_width - 2 * margin, max_note_width)
+  wording.notes(plan).flat_map(note => {
+    wrapping.at_spaces(note, F64(room), line => F64(text_width(line)))
+  })
+}
+
+pub fn Layout.new(plan: Plan, budget: Budget? = none) -> Layout {
   caption_width =
     room_for_sizes(plan, plan.track_count(), track => wording.track_caption(plan, track))
   tracks_left = max(min_tracks_left, caption_width)
   column_width = room_for_sizes(plan, plan.columns.size, step => wording.column_caption(plan, step))
   edges = step_edges(plan, tracks_left, column_width)
   tracks_right = edges[plan.columns.size]
-  headings_width = max(
-    text_width(wording.title(plan), 20),
-    max(text_width(wording.totals(plan)), text_width(wording.crowding(plan))),
-  )
-  var right = max(tracks_right, margin + headings_width), names_height = 0
+  (heading_width, heading_bottom) = measure_heading(plan, budget)
+  var right = max(tracks_right, margin + heading_width), names_height = 0
   for step in 0..plan.columns.size {
     reach = slanted_reach(plan, step)
     right = max(right, edges[step] + reach)
     names_height = max(names_height, reach)
   }
 
-  // Sizes add a line to the heading, and one to the columns' captions.
-  extra_line = if plan.frame.has_sizes { line_height } else { 0 }
-  passes_y = heading_height + extra_line + names_height
+  var width = max(min_width, right + margin)
+  note_lines = wrap_notes(plan, width)
+
+  // One long name can't be wrapped.
+  for line in note_lines { width = max(width, text_width(line) + 2 * margin) }
+
+  // Sizes add a line to the columns' captions.
+  extra_caption = if plan.frame.has_sizes { line_height } else { 0 }
+  passes_y = heading_bottom + line_height + names_height
   tracks_bottom = passes_y + 26 + plan.track_count() * track_height
   Layout {
+    width,
     step_xs: edges[..plan.columns.size],
     tracks_left,
     tracks_right,
-    width: max(min_width, right + margin),
     passes_y,
     tracks_bottom,
-    crowding_bottom: tracks_bottom + 30 + extra_line + crowding_height,
+    crowding_bottom: tracks_bottom + 30 + extra_caption + crowding_height,
     mark_width: max(min_mark_width, column_width),
+    note_lines,
   }
 }
 
 pub fn Layout.track_y(self, track: Int) -> Int { @passes_y + 52 + track * track_height }
+
+pub fn Layout.legend_y(self) -> Int { @crowding_bottom + 62 }
+
+pub fn Layout.note_y(self, line: Int) -> Int { @legend_y() + 34 + line * line_height }
+
+// The page ends where one more line of notes would go.
+pub fn Layout.height(self) -> Int { @note_y(@note_lines.size) }
