@@ -39,6 +39,19 @@ fn refusal(exit_code: u8, message: Str) -> CommandResult {
   CommandResult { exit_code, stderr: "passchart: {message}\n" }
 }
 
+fn expect_plan(description: Str, budget: Int? = none, exit_code: u8 = 0, expected: Str) {
+  options = if budget is some(limit) { "--text --budget {limit}" } else { "--text" }
+  with_tool(() => {
+    expect run_command(options, input: description) == CommandResult { exit_code, stdout: expected }
+  })
+}
+
+fn expect_mistake(description: Str, message: Str) {
+  with_tool(() => {
+    expect run_command("--text", input: description) == refusal(1, message)
+  })
+}
+
 test "prints the plan of a file or of standard input, or saves it" with scenarios {
   with_tool(() => {
     expect run_command("in --text") == CommandResult { stdout: stereo_text }
@@ -136,19 +149,13 @@ test "a file that's blank, or only nearly part of the description, is replaced" 
   })
 }
 
-fn expect_plan(description: Str, expected: Str) {
-  with_tool(() => {
-    expect run_command("--text", input: description) == CommandResult { stdout: expected }
-  })
-}
-
 test "a depth prepass stays, though nothing reads the depth" with scenarios {
   description = """
     pass prepass writes depth
     pass opaque writes color depth
     output color
     """
-  expect_plan(description, """
+  expect_plan(description, expected: """
     Headset frame
     2 passes in 2 steps, 2 buffers on 2 tracks.
     Most crowded: 2 buffers alive at step 2, opaque. No order of these steps needs fewer.
@@ -176,7 +183,7 @@ test "passes that are only drawn over are folded and counted like any others" wi
     pass opaque.R writes color.R depth.R
     pass warp reads color.L color.R lens writes panel
     """
-  expect_plan(description, """
+  expect_plan(description, expected: """
     Headset frame
     7 passes in 4 steps, 6 buffers on 3 tracks.
     Most crowded: 5 buffers alive at step 3, opaque ×2. No order of these steps needs fewer.
@@ -204,7 +211,7 @@ test "what a drawn-over pass reads stays too" with scenarios {
     pass opaque writes color depth
     output color
     """
-  expect_plan(description, """
+  expect_plan(description, expected: """
     Headset frame
     3 passes in 3 steps, 4 buffers on 2 tracks.
     Most crowded: 2 buffers alive at step 1, terrain. No order of these steps needs fewer.
@@ -230,7 +237,7 @@ test "what a drawn-over pass draws over stays too" with scenarios {
     pass opaque writes color depth
     output color
     """
-  expect_plan(description, """
+  expect_plan(description, expected: """
     Headset frame
     3 passes in 3 steps, 3 buffers on 2 tracks.
     Most crowded: 2 buffers alive at step 2, prepass. No order of these steps needs fewer.
@@ -255,7 +262,7 @@ test "a writer after an unread buffer's last kept one goes" with scenarios {
     pass gizmo writes depth overlay
     output color
     """
-  expect_plan(description, """
+  expect_plan(description, expected: """
     Headset frame
     2 passes in 2 steps, 2 buffers on 2 tracks.
     Most crowded: 2 buffers alive at step 2, opaque. No order of these steps needs fewer.
@@ -281,7 +288,7 @@ test "passes that only draw over each other all go" with scenarios {
     pass opaque writes color
     output color
     """
-  expect_plan(description, """
+  expect_plan(description, expected: """
     Headset frame
     1 pass in 1 step, 1 buffer on 1 track.
     Most crowded: 1 buffer alive at step 1, opaque. No order of these steps needs fewer.
@@ -304,7 +311,7 @@ test "an eye that draws over the other one comes after it" with scenarios {
     pass opaque.R writes color.R depth
     output color.L color.R
     """
-  expect_plan(description, """
+  expect_plan(description, expected: """
     Headset frame
     2 passes in 2 steps, 3 buffers on 3 tracks.
     Most crowded: 3 buffers alive at step 2, opaque.R. No order of these steps needs fewer.
@@ -324,11 +331,10 @@ test "an eye that draws over the other one comes after it" with scenarios {
 }
 
 test "a pass can't read what it draws over" with scenarios {
-  with_tool(() => {
-    input = "pass prepass writes depth\npass opaque reads depth writes color depth\noutput color\n"
-    expect run_command("--text", input: input)
-      == refusal(1, "line 2: this pass reads and writes `depth`; to draw over it, only write it")
-  })
+  expect_mistake(
+    "pass prepass writes depth\npass opaque reads depth writes color depth\noutput color\n",
+    "line 2: this pass reads and writes `depth`; to draw over it, only write it",
+  )
 }
 
 test "a folded pair takes both eyes' memory, and a removed buffer takes none" with scenarios {
@@ -346,7 +352,7 @@ test "a folded pair takes both eyes' memory, and a removed buffer takes none" wi
     size 4128x2208x4 panel
     size 4096 lens
     """
-  expect_plan(description, """
+  expect_plan(description, expected: """
     Headset frame
     5 passes in 3 steps, 6 buffers on 3 tracks.
     Most crowded: 208.63 MiB in 5 buffers alive at step 2, opaque ×2. No order of these steps needs less.
@@ -382,7 +388,7 @@ test "the order and the mark go by memory, and not by the count" with scenarios 
     size 1024x1024x4 sky
     size 1024x1024x8 color
     """
-  expect_plan(description, """
+  expect_plan(description, expected: """
     Headset frame
     5 passes in 5 steps, 7 buffers on 5 tracks.
     Most crowded: 65.00 MiB in 2 buffers alive at step 2, filter. No order of these steps needs less.
@@ -418,7 +424,7 @@ test "twins that differ in size stay apart" with scenarios {
     size 1024x1024x4 depth.L panel
     size 1024x1024x4x4 depth.R
     """
-  expect_plan(description, """
+  expect_plan(description, expected: """
     Headset frame
     3 passes in 3 steps, 5 buffers on 3 tracks.
     Most crowded: 24.00 MiB in 2 buffers alive at step 1, opaque.R. No order of these steps needs less.
@@ -455,7 +461,7 @@ test "eyes stay apart if a mirror reads only one, and an unread input takes no m
     size 1024x1024x4 panel
     size 1024x1024x2 desktop
     """
-  expect_plan(description, """
+  expect_plan(description, expected: """
     Headset frame
     4 passes in 4 steps, 5 buffers on 4 tracks.
     Most crowded: 26.00 MiB in 3 buffers alive at step 2, mirror. No order of these steps needs less.
@@ -488,10 +494,10 @@ test "even a buffer that would be removed needs a size" with scenarios {
     output ldr
     size 1024x1024x4 hdr ldr
     """
-  with_tool(() => {
-    expect run_command("--text", input: description)
-      == refusal(1, "line 3: `histogram` has no size; once one buffer has, they all need one")
-  })
+  expect_mistake(
+    description,
+    "line 3: `histogram` has no size; once one buffer has, they all need one",
+  )
 }
 
 test "a buffer can't be one byte over 64 GiB" with scenarios {
@@ -500,17 +506,7 @@ test "a buffer can't be one byte over 64 GiB" with scenarios {
     output volume
     size 68719476737 volume
     """
-  with_tool(() => {
-    expect run_command("--text", input: description)
-      == refusal(1, "line 3: the size `68719476737` is more than 64 GiB")
-  })
-}
-
-fn expect_budgeted(description: Str, budget: Int, exit_code: u8, expected: Str) {
-  with_tool(() => {
-    expect run_command("--text --budget {budget}", input: description)
-      == CommandResult { exit_code, stdout: expected }
-  })
+  expect_mistake(description, "line 3: the size `68719476737` is more than 64 GiB")
 }
 
 test "the budget is for the tracks, though no step needs as much" with scenarios {
@@ -527,7 +523,7 @@ test "the budget is for the tracks, though no step needs as much" with scenarios
     size 2048x2048x8 hdr
     size 2048x2048x4 ldr
     """
-  expect_budgeted(description, budget: 37, exit_code: 3, expected: """
+  expect_plan(description, budget: 37, exit_code: 3, expected: """
     Headset frame
     5 passes in 5 steps, 6 buffers on 4 tracks.
     Most crowded: 36.00 MiB in 2 buffers alive at step 3, down. No order of these steps needs less.
@@ -559,7 +555,7 @@ test "exactly the budget is within it" with scenarios {
     size 1024x1024x8 hdr
     size 1024x1024x4 ldr
     """
-  expect_budgeted(description, budget: 12, exit_code: 0, expected: """
+  expect_plan(description, budget: 12, expected: """
     Headset frame
     2 passes in 2 steps, 2 buffers on 2 tracks.
     Most crowded: 12.00 MiB in 2 buffers alive at step 2, tone. No order of these steps needs less.
@@ -584,7 +580,7 @@ test "one byte more than the budget is over it" with scenarios {
     size 1024x1024x8 hdr
     size 4194305 ldr
     """
-  expect_budgeted(description, budget: 12, exit_code: 3, expected: """
+  expect_plan(description, budget: 12, exit_code: 3, expected: """
     Headset frame
     2 passes in 2 steps, 2 buffers on 2 tracks.
     Most crowded: 12.01 MiB in 2 buffers alive at step 2, tone. No order of these steps needs less.
@@ -607,7 +603,7 @@ test "the largest buffer is charted, and can be over a budget" with scenarios {
     output volume
     size 64x1024x1024x1024 volume
     """
-  expect_budgeted(description, budget: 65535, exit_code: 3, expected: """
+  expect_plan(description, budget: 65535, exit_code: 3, expected: """
     Headset frame
     1 pass in 1 step, 1 buffer on 1 track.
     Most crowded: 65536.00 MiB in 1 buffer alive at step 1, bake. No order of these steps needs less.
@@ -665,7 +661,7 @@ const mirrored = """
   """
 
 test "the pass that's named last takes the final step" with scenarios {
-  expect_plan(mirrored + "last warp\n", """
+  expect_plan(mirrored + "last warp\n", expected: """
     Headset frame
     3 passes in 3 steps, 3 buffers on 3 tracks.
     Most crowded: 3 buffers alive at step 3, warp. No order of these steps needs fewer.
@@ -701,7 +697,7 @@ test "a folded pair takes the final step, and the budget goes by that order" wit
     size 256x4 histogram
     size 4 exposure
     """
-  expect_budgeted(description, budget: 50, exit_code: 0, expected: """
+  expect_plan(description, budget: 50, expected: """
     Headset frame
     6 passes in 4 steps, 9 buffers on 4 tracks.
     Most crowded: 49.00 MiB in 5 buffers alive at step 1, opaque ×2. No order of these steps needs less.
@@ -736,7 +732,7 @@ test "if the eyes aren't folded, only the one that's named goes last" with scena
     size 1024x1024x4 panel.L
     size 1024x1024x2 panel.R
     """
-  expect_plan(description, """
+  expect_plan(description, expected: """
     Headset frame
     3 passes in 3 steps, 4 buffers on 4 tracks.
     Most crowded: 15.00 MiB in 4 buffers alive at step 3, warp.R. No order of these steps needs less.
@@ -804,7 +800,7 @@ test "a last line doesn't keep a pass that contributes nothing" with scenarios {
     pass overlay reads last writes debug
     last overlay
     """
-  expect_plan(description, """
+  expect_plan(description, expected: """
     Headset frame
     2 passes in 2 steps, 2 buffers on 2 tracks.
     Most crowded: 2 buffers alive at step 2, warp. No order of these steps needs fewer.
@@ -830,7 +826,7 @@ test "where a last line raises the peak, the chart doesn't deny a better order" 
     pass mirror writes desktop
     last warp
     """
-  expect_plan(description, """
+  expect_plan(description, expected: """
     Headset frame
     2 passes in 2 steps, 3 buffers on 3 tracks.
     Most crowded: 3 buffers alive at step 2, warp. That's the fewest found; another order may need fewer.
@@ -857,7 +853,7 @@ test "where a last line raises the memory, the chart doesn't deny a better order
     size 1024x1024x4 panel
     size 1024x1024x2 desktop
     """
-  expect_plan(description, """
+  expect_plan(description, expected: """
     Headset frame
     2 passes in 2 steps, 3 buffers on 3 tracks.
     Most crowded: 14.00 MiB in 3 buffers alive at step 2, warp. That's the least found; another order may need less.
@@ -918,10 +914,7 @@ test "passes can't wait in a circle, even if they'd be removed" with scenarios {
     pass blur reads glow writes soft
     pass bloom reads soft writes glow
     """
-  with_tool(() => {
-    expect run_command("--text", input: description)
-      == refusal(1, "line 3: passes wait in a circle: `blur` needs `bloom` needs `blur`")
-  })
+  expect_mistake(description, "line 3: passes wait in a circle: `blur` needs `bloom` needs `blur`")
 }
 
 test "a buffer can't be read between two writes" with scenarios {
@@ -931,12 +924,10 @@ test "a buffer can't be read between two writes" with scenarios {
     pass ssao reads depth writes ao
     pass opaque reads ao writes color depth
     """
-  with_tool(() => {
-    expect run_command("--text", input: description) == refusal(
-      1,
-      "line 3: `depth` is read between two writes; give the later picture a name of its own",
-    )
-  })
+  expect_mistake(
+    description,
+    "line 3: `depth` is read between two writes; give the later picture a name of its own",
+  )
 }
 
 test "a # in a name doesn't make two buffers one" with scenarios {
@@ -948,24 +939,19 @@ test "a # in a name doesn't make two buffers one" with scenarios {
 
     """
   message = "`#` touches `shadow`; put a space before it to start a comment, or else take it out"
-  with_tool(() => {
-    expect run_command("--text", input: input) == refusal(1, "line 2: {message}")
-  })
+  expect_mistake(input, "line 2: {message}")
 }
 
 test "a zero-width space doesn't remove a pass" with scenarios {
   input = "pass opaque writes color\npass ui writes color\u{200b}\noutput color\n"
-  with_tool(() => {
-    expect run_command("--text", input: input)
-      == refusal(1, "line 2: this line has the invisible character U+200B; take it out")
-  })
+  expect_mistake(input, "line 2: this line has the invisible character U+200B; take it out")
 }
 
 test "sizes with a byte order mark can be joined on, and comments are left alone" with scenarios {
   description = "#1 is the hall\npass light writes color\t# see #12,\u{200b} below\n"
     + "pass warp reads color writes panel,# the display\noutput panel\n"
     + "\u{feff}# Sizes.\n\u{feff}{light_sizes}"
-  expect_plan(description, """
+  expect_plan(description, expected: """
     Headset frame
     2 passes in 2 steps, 2 buffers on 2 tracks.
     Most crowded: 12.00 MiB in 2 buffers alive at step 2, warp. No order of these steps needs less.
