@@ -150,15 +150,24 @@ fn should_fold(frame: Frame, name: Str) -> Bool {
     and keeps_layers(frame, chain)
 }
 
+fn eye_names(frame: Frame) -> List<Text> {
+  (frame.passes + frame.buffers.map(buffer => buffer.name)).filter(name => is_eye(name))
+}
+
+// The names that are folded, which have to be just those that should be.
+fn checked_folds(frame: Frame) -> List<Text> {
+  folded = folded_names(frame)
+  expect folded == eye_names(frame).filter(name => should_fold(frame, name))
+  folded
+}
+
 test "folds exactly the chains whose connections match" {
   var folded_count = 0, refused_count = 0
   for seed in 0..300 {
     frame = prune(random_frame(seed, 7)).frame
-    names = (frame.passes + frame.buffers.map(buffer => buffer.name)).filter(name => is_eye(name))
-    expected = names.filter(name => should_fold(frame, name))
-    expect folded_names(frame) == expected
-    folded_count += expected.size
-    refused_count += names.size - expected.size
+    folded = checked_folds(frame)
+    folded_count += folded.size
+    refused_count += eye_names(frame).size - folded.size
   }
 
   expect folded_count > 500 and refused_count > 500
@@ -169,10 +178,7 @@ test "folds exactly the chains that match, whatever order their lines are in" {
   var folded_count = 0, reasons = List<Text>()
   for seed in 0..600 {
     frame = prune(scrambled_frame(seed, 5)).frame
-    names = (frame.passes + frame.buffers.map(buffer => buffer.name)).filter(name => is_eye(name))
-    expected = names.filter(name => should_fold(frame, name))
-    expect folded_names(frame) == expected
-    folded_count += expected.size
+    folded_count += checked_folds(frame).size
     reasons.append(fold(frame).refusals.map(refusal => refusal.reason))
   }
 
@@ -187,10 +193,7 @@ test "folds exactly the chains that match in their sizes too" {
   var folded_count = 0, uneven_count = 0
   for seed in 0..300 {
     frame = with_sizes(prune(random_frame(seed, 7)).frame, seed)
-    names = (frame.passes + frame.buffers.map(buffer => buffer.name)).filter(name => is_eye(name))
-    expected = names.filter(name => should_fold(frame, name))
-    expect folded_names(frame) == expected
-    folded_count += expected.size
+    folded_count += checked_folds(frame).size
     uneven_count += fold(frame).refusals.count(refusal => refusal.reason.ends_with("in size"))
   }
 
@@ -217,10 +220,7 @@ test "every way to connect three passes to three buffers is folded if it matches
     }
 
     frame = parse(text + "output z.L z.R") catch _ { continue }
-    names = (frame.passes + frame.buffers.map(buffer => buffer.name)).filter(name => is_eye(name))
-    expected = names.filter(name => should_fold(frame, name))
-    expect folded_names(frame) == expected
-    if expected.has("a.L") { folded_count += 1 }
+    if checked_folds(frame).has("a.L") { folded_count += 1 }
   }
 
   expect folded_count > 10
