@@ -165,6 +165,8 @@ fn Plan.can_stay_under(self, limit: Int, keeps_final_step: Bool = false) -> Bool
 
 fn Plan.says_optimal(self) -> Bool { wording.crowding(self).contains("No order") }
 
+fn Plan.has_folded_step(self) -> Bool { @columns.any(passes => passes.size == 2) }
+
 test "the order is chosen with a folded pair counting twice" {
   // The pass with more scratch buffers should go first. The eyes have four, but on two tracks.
   plan = make(
@@ -181,38 +183,51 @@ test "the order is chosen with a folded pair counting twice" {
   expect plan.peak() == 6 and plan.says_optimal()
 }
 
-test "a frame gets the best of all the orders of its steps, folded or not" {
+// The frame's plan, which has to have the best of all the orders of its steps, and to say so.
+fn best_plan(described: Frame, should_fold: Bool) -> Plan {
+  plan = make(described, should_fold)
+  expect plan.says_optimal() and not plan.can_stay_under(plan.peak())
+  expect plan.can_stay_under(plan.peak() + 1)  // Or the model could just be ruling out too much.
+  plan
+}
+
+test "a frame gets the order with the fewest buffers, or with sizes, the least memory" {
   set_time_limit(120s)
   should_fold = each(true, false)
-  var improved_count = 0, folded_count = 0
+  var improved_count = 0, folded_count = 0, more_buffers_count = 0
   for seed in 0..300 {
     stages = 5 + seed % 10
     described = if seed < 200 { random_frame(seed, stages) } else { scrambled_frame(seed, stages) }
-    plan = make(described, should_fold)
-    expect plan.says_optimal() and not plan.can_stay_under(plan.peak())
-    expect plan.can_stay_under(plan.peak() + 1)  // Or the model could just be ruling out too much.
-    if plan.peak() < make(described, should_fold, effort: 0).peak() {
+    unsized = best_plan(described, should_fold)
+    if unsized.peak() < make(described, should_fold, effort: 0).peak() {
       improved_count += 1
-      if plan.columns.any(passes => passes.size == 2) { folded_count += 1 }
+      if unsized.has_folded_step() { folded_count += 1 }
     }
+
+    sized = best_plan(with_sizes(described, seed), should_fold)
+    if sized.alive.any(count => count > unsized.peak()) { more_buffers_count += 1 }
   }
 
-  expect improved_count > 50
+  expect improved_count > 50 and more_buffers_count > 30
   expect if should_fold { folded_count > 30 } else { folded_count == 0 }
 }
 
-test "after a narrow search, a folded plan only says that it's the best if it is" {
+test "after a narrow search, a plan only says that it's the best if it is" {
   set_time_limit(120s)
-  var missed_count = 0, certain_count = 0
+  (has_sizes, doubt) = each(
+    (false, "That's the fewest found; another order may need fewer."),
+    (true, "That's the least found; another order may need less."),
+  )
+  var missed_count = 0, certain_count = 0  // Of the plans that have a folded step.
   for seed in 0..200 {
-    described = random_frame(seed, 10)
+    unsized = random_frame(seed, 10)
+    described = if has_sizes { with_sizes(unsized, seed) } else { unsized }
     for effort in [0, 1000, 3000, 10_000] {
       plan = make(described, true, effort)
-      if plan.columns.all(passes => passes.size == 1) { continue }
       if plan.can_stay_under(plan.peak()) {
-        expect not plan.says_optimal()
-        missed_count += 1
-      } else if plan.says_optimal() {
+        expect not plan.says_optimal() and wording.crowding(plan).ends_with(doubt)
+        if plan.has_folded_step() { missed_count += 1 }
+      } else if plan.says_optimal() and plan.has_folded_step() {
         certain_count += 1
       }
     }
@@ -239,44 +254,6 @@ test "memory counts both eyes and nothing that's removed, and decides the mark" 
   expect tied.memory == [20, 220, 220] and tied.crowded_step == 1
   plan = make(parse(stereo + sizes + "21 panel"), true)
   expect plan.alive == [2, 4, 3] and plan.memory == [20, 220, 221] and plan.crowded_step == 2
-}
-
-test "a frame with sizes gets the order that needs the least memory, whatever its count" {
-  set_time_limit(120s)
-  should_fold = each(true, false)
-  var more_buffers_count = 0
-  for seed in 0..300 {
-    stages = 5 + seed % 10
-    unsized = if seed < 200 { random_frame(seed, stages) } else { scrambled_frame(seed, stages) }
-    plan = make(with_sizes(unsized, seed), should_fold)
-    expect plan.says_optimal() and not plan.can_stay_under(plan.peak())
-    expect plan.can_stay_under(plan.peak() + 1)
-    fewest = make(unsized, should_fold).peak()
-    if plan.alive.any(count => count > fewest) { more_buffers_count += 1 }
-  }
-
-  expect more_buffers_count > 30
-}
-
-test "after a narrow search, a plan only says that it needs the least memory if it does" {
-  set_time_limit(120s)
-  var missed_count = 0, certain_count = 0
-  for seed in 0..200 {
-    described = with_sizes(random_frame(seed, 10), seed)
-    for effort in [0, 1000, 3000, 10_000] {
-      plan = make(described, true, effort)
-      if plan.can_stay_under(plan.peak()) {
-        expect not plan.says_optimal()
-        expect wording.crowding(plan)
-          .ends_with("That's the least found; another order may need less.")
-        missed_count += 1
-      } else if plan.says_optimal() {
-        certain_count += 1
-      }
-    }
-  }
-
-  expect missed_count > 50 and certain_count > 50
 }
 
 // The names on each track, in the order that they were placed.
