@@ -4,12 +4,14 @@ import ./helpers { possible_last_passes, random_frame, with_sizes }
 import ./parse { parse }
 import ./prune { prune }
 
-// The buffers that are alive while `pass` runs, after the passes in `done`.
+// The bytes that are alive while `pass` runs, after the passes in `done`. Without sizes, each
+// buffer has one.
 fn alive_during(frame: Frame, done: [Int], pass: Int) -> Int {
-  frame.buffers.count(buffer => {
+  frame.buffers.sum(buffer => {
     users = buffer.writers + buffer.readers
     has_begun = buffer.is_input or users.any(user => user == pass or done.has(user))
-    has_begun and (buffer.is_output or users.any(user => not done.has(user)))
+    is_still_needed = buffer.is_output or users.any(user => not done.has(user))
+    if has_begun and is_still_needed { Int(buffer.bytes) } else { 0 }
   })
 }
 
@@ -165,8 +167,7 @@ test "four dozen passes with sizes get an order that's known to be the best" {
 
   frame = with_sizes(parse(text), each(0..10))
   chosen = choose(frame, effort: default_effort / 10)
-  _ = play(frame, chosen.order)
-  expect chosen.is_optimal
+  expect play(frame, chosen.order) == chosen.order.peak and chosen.is_optimal
 }
 
 test "the last pass goes to the end, and the others keep their listed order" {
