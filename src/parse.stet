@@ -8,6 +8,9 @@ pub data Mistake { line: Int?, message: Text }
 
 type Access = reads | writes
 
+// What a line says, without its byte order mark or its comment.
+data Statement { text: Str, words: List<Str> }
+
 data LastLine { line: Int, name: Text }
 
 type Parser {
@@ -25,9 +28,7 @@ pub fn parse(text: Str) -> Frame {
   var parser = Parser {}
   for index, line in text.lines() {
     parser.line = index + 1
-
-    // Joined files may each begin with a byte order mark. `lines` has dropped the first line's.
-    parser.read_line(if index == 0 { line } else { line.trim_prefix("\u{feff}") })
+    parser.read_statement(parser.statement_in(line))
   }
 
   for id in 0..parser.frame.buffers.size { parser.check_buffer(id) }
@@ -64,10 +65,19 @@ fn hides_a_line(comment: Str) -> Bool {
     .any(c => c is '\r' | '\u{b}' | '\u{c}' | '\u{85}' | '\u{2028}' | '\u{2029}')
 }
 
-fn Parser.read_line(edit self, line: Str) {
-  (statement, comment) = line.cut('#')
-  chars = statement.char_list()
-  if chars.any(is_unprintable) or hides_a_line(comment else "") {
+fn Parser.statement_in(self, line: Str) -> Statement {
+  from line
+
+  // Joined files may each begin with a byte order mark. `lines` has dropped the first line's.
+  unmarked = if @line == 1 { line } else { line.trim_prefix("\u{feff}") }
+  (text, comment) = unmarked.cut('#')
+  @check_characters(text, comment else "")
+  Statement { text, words: @split_words(text, ends_at_comment: comment is not none) }
+}
+
+fn Parser.check_characters(self, text: Str, comment: Str) {
+  chars = text.char_list()
+  if chars.any(is_unprintable) or hides_a_line(comment) {
     fail @mistake("this line has a control character")
   }
 
@@ -75,25 +85,30 @@ fn Parser.read_line(edit self, line: Str) {
     code = Int(c).hex(4).upper_ascii()
     fail @mistake("this line has the invisible character U+{code}; take it out")
   }
+}
 
-  pieces = unicode.split_where(statement, c => c == ',' or c.is_space())
-  if comment is not none and pieces.last() is some(word) and word != "" {
+fn Parser.split_words(self, text: Str, ends_at_comment: Bool) -> List<Str> {
+  from text
+
+  pieces = unicode.split_where(text, c => c == ',' or c.is_space())
+  if ends_at_comment and pieces.last() is some(word) and word != "" {
     fail @mistake(
       "`#` touches `{word}`; put a space before it to start a comment, or else take it out"
     )
   }
 
-  words = pieces.filter(word => word != "")
+  pieces.filter(word => word != "")
+}
+
+fn Parser.read_statement(edit self, statement: Statement) {
+  words = statement.words
   keyword = words.first() else return
   if words.size == 1 and keyword is "frame" | "input" | "output" | "pass" {
     fail @mistake("`{keyword}` needs a name after it")
   }
 
   match keyword {
-    "frame" => {
-      if @frame.title is not none { fail @mistake("the frame already has a title") }
-      @frame.title = unicode.trim(statement.replace("\t", " ").cut_text("frame").1 else "")
-    }
+    "frame" => @read_title(statement.text)
     "input" => for name in words[1..] { @frame.buffers[@use_buffer(name)].is_input = true }
     "output" => for name in words[1..] { @frame.buffers[@use_buffer(name)].is_output = true }
     "pass" => @read_pass(words[1], words[2..])
@@ -105,6 +120,12 @@ fn Parser.read_line(edit self, line: Str) {
       )
     }
   }
+}
+
+// A title is the rest of its line, and not words, so it keeps its commas.
+fn Parser.read_title(edit self, text: Str) {
+  if @frame.title is not none { fail @mistake("the frame already has a title") }
+  @frame.title = unicode.trim(text.replace("\t", " ").cut_text("frame").1 else "")
 }
 
 fn Parser.check_name(self, name: Str) {
