@@ -25,6 +25,9 @@ fn would_overwrite(out: Path, source: Path?, description: [u8]) -> Bool {
   if source is some(from) and io.is_same_file(from, out) { return true }
   stat = io.stat(out) else return false
   if stat.kind != :file or not (0 < stat.size <= description.size) { return false }
+
+  // This is meant to fail if the file can't be read. A save could still replace such a file, and
+  // nothing would have shown that it isn't part of the description.
   held = io.read(out)
   description.contains(held) and unicode.trim(held.utf8_lossy()) != ""
 }

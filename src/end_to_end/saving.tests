@@ -1,8 +1,18 @@
 // Which files `--out` replaces, and which it spares.
+import file_details
 import server/scenarios { CommandResult, read_file, read_file_bytes, run_command, write_file }
 import /src/main { light_frame, light_sizes, refusal, stereo, with_tool }
 
 with scenarios
+
+// Saves the plan of `light_frame` over a file that may be written but not read.
+fn save_over_unreadable(earlier: Str) -> CommandResult {
+  write_file("out", earlier)
+  file_details.chmod("out", 0o200)
+  result = run_command("--text -o out", input: light_frame)
+  file_details.chmod("out", 0o600)
+  result
+}
 
 test "the chart isn't saved over a description that came by standard input" {
   with_tool(() => {
@@ -62,5 +72,21 @@ test "a file that's blank, or only nearly part of the description, is replaced" 
     write_file("out", earlier)
     expect run_command("--text -o out", input: light_frame + light_sizes) == CommandResult {}
     expect read_file("out") == run_command("--text", input: light_frame + light_sizes).stdout
+  })
+}
+
+test "a file that can't be read is spared, if it's small enough to be part of the description" {
+  earlier = each("?", light_frame, light_frame.upper_ascii())
+  with_tool(() => {
+    expect save_over_unreadable(earlier) == refusal(2, "\"out\": access is denied")
+    expect read_file("out") == earlier
+  })
+}
+
+test "a file that can't be read is replaced, if it's empty or larger than the description" {
+  earlier = each("", light_frame + "\n")
+  with_tool(() => {
+    expect save_over_unreadable(earlier) == CommandResult {}
+    expect read_file("out") == run_command("--text", input: light_frame).stdout
   })
 }
