@@ -32,7 +32,6 @@ pub data Layout {
   tracks_left: Int,
   tracks_right: Int,
   passes_y: Int,
-  tracks_bottom: Int,
   crowding_bottom: Int,
   mark_width: Int,
   note_lines: List<Text>,  // The notes, wrapped to fit the page.
@@ -132,7 +131,6 @@ pub fn Layout.new(plan: Plan, budget: Budget? = none) -> Layout {
     tracks_left,
     tracks_right,
     passes_y,
-    tracks_bottom,
     crowding_bottom: tracks_bottom + 30 + extra_caption + crowding_height,
     mark_width: max(min_mark_width, column_width),
     note_lines,
