@@ -87,7 +87,8 @@ fn Parser.check_characters(self, text: Str, comment: Str) {
   }
 }
 
-fn Parser.split_words(self, text: Str, ends_at_comment: Bool) -> List<Str> {
+// A call for each line would make reading a few percent more work, so this is inline.
+inline fn Parser.split_words(self, text: Str, ends_at_comment: Bool) -> List<Str> {
   from text
 
   pieces = unicode.split_where(text, c => c == ',' or c.is_space())
